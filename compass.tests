@@ -1,0 +1,120 @@
+import random { Rng }
+import extra/space { Quat }
+import ./columns { Columns }
+
+const hard_iron = vec3(310.0, -120.0, 75.0)
+
+const soft_iron = Mat3 {
+  x: vec3(55.0, 4.0, -2.0),
+  y: vec3(4.0, 43.0, 3.0),
+  z: vec3(-2.0, 3.0, 49.0),
+}
+
+fn noise(edit rng: Rng) -> Vec3<F64> { vec3(rng.normal(), rng.normal(), rng.normal()) }
+
+fn anywhere(edit rng: Rng, count: Size) -> List<Vec3<F64>> {
+  List.filled_by(count, _ => noise(edit rng).normalize_or_zero())
+}
+
+// A full turn about `axis`, with the field at some angle from it.
+fn circle(axis: Vec3<F64>, degrees: F64) -> List<Vec3<F64>> {
+  across = axis.unit_perpendicular() else panic("no axis")
+  (sin, cos) = (degrees.to_radians().sin(), degrees.to_radians().cos())
+  List.filled_by(120, i => {
+    angle = (3.0 * F64(i)).to_radians()
+    axis * cos + (across * angle.cos() + axis.cross(across) * angle.sin()) * sin
+  })
+}
+
+fn any_axes(edit rng: Rng) -> Mat3<F64> {
+  Mat3.from_quat(Quat.from_rotation_vector(noise(edit rng)))
+}
+
+fn sensed(direction: Vec3<F64>) -> Vec3<F64> { hard_iron + soft_iron.apply(direction) }
+
+fn calibrate_from(edit rng: Rng, directions: [Vec3<F64>], noise_level: F64) -> Calibration {
+  columns = Columns.of(directions.map(d => sensed(d + noise(edit rng) * noise_level)))
+  calibrate(columns.axes())
+}
+
+fn worst_error(edit rng: Rng, calibration: Calibration) -> F64 {
+  errors = anywhere(edit rng, 100).map(d => (calibration.correct(sensed(d)) - d).length())
+  errors.max() else panic("no errors")
+}
+
+test "a calibration undoes hard and soft iron" (seed: u32) {
+  var rng = random.new(seed)
+  directions = anywhere(edit rng, 400)
+  exact = calibrate_from(edit rng, directions, 0.0)
+  expect worst_error(edit rng, exact) < 1e-5
+  noisy = calibrate_from(edit rng, directions, 0.01)
+  expect worst_error(edit rng, noisy) < 0.01
+}
+
+test "full turns about three axes are enough, even after a long wait on the bench" (seed: u32) {
+  var rng = random.new(seed)
+  axes = any_axes(edit rng)
+  turns = circle(axes.x, 90.0) + circle(axes.y, 90.0) + circle(axes.z, 90.0)
+  calibration = calibrate_from(edit rng, List.filled(each(0, 1000), axes.x) + turns, 0.005)
+  expect worst_error(edit rng, calibration) < 0.01
+}
+
+test "one or two turns are refused" (seed: u32) {
+  var rng = random.new(seed)
+  axes = any_axes(edit rng)
+  directions = match each(0..5) {
+    0 => circle(axes.x, 90.0)
+    1 => circle(axes.x, 25.0)
+    2 => circle(axes.x, 90.0) + circle(axes.y, 90.0)
+    3 => circle(axes.x, 45.0) + circle(axes.x, 135.0)
+    else => circle(axes.x, 180.0 * rng.float()) + circle(axes.y, 180.0 * rng.float())
+  }
+
+  expect calibrate_from(edit rng, directions, each(0.0, 0.01)) fails :too_few_directions
+}
+
+test "a hole is refused if it's wide, however well the rest fits" (seed: u32) {
+  var rng = random.new(seed)
+  hole = any_axes(edit rng).x
+  all = anywhere(edit rng, 2000)
+  degrees = each(20.0, 42.0, 90.0)
+  directions = all.filter(d => d.dot(hole) < degrees.to_radians().cos())
+  if degrees < 38.0 {
+    expect calibrate_from(edit rng, directions, 0.0) succeeds
+  } else {
+    expect calibrate_from(edit rng, directions, 0.0) fails :too_few_directions
+  }
+}
+
+test "a refusal says what was wrong" {
+  var rng = random.new(1)
+  up = vec3(0.0, 0.0, 1.0)
+  all = anywhere(edit rng, 500)
+  expect calibrate_from(edit rng, [], 0.0) fails :too_few_directions
+  expect calibrate_from(edit rng, List.filled(500, up), 0.0) fails :too_few_directions
+  expect calibrate_from(edit rng, circle(up, 25.0), 0.01) fails :too_few_directions
+
+  // Noise points every way, but it isn't a sphere.
+  expect calibrate_from(edit rng, List.filled(500, up), 0.01) fails :poor_fit
+  expect calibrate_from(edit rng, all, 0.05) fails :poor_fit
+  expect calibrate_from(edit rng, all + [up * 20.0], 0.0) fails :poor_fit
+  expect calibrate_from(edit rng, all + [up * F64.nan()], 0.0) fails :not_finite(500)
+}
+
+test "a caller can allow more stretch or scatter" {
+  var rng = random.new(1)
+  all = anywhere(edit rng, 500)
+  long = Columns.of(all.map(d => vec3(2.5 * d.x, d.y, d.z)))
+  expect calibrate(long.axes()) fails :poor_fit
+  expect calibrate(long.axes(), FitLimits { max_stretch: 3.0 }) succeeds
+  noisy = Columns.of(all.map(d => d + noise(edit rng) * 0.05))
+  expect calibrate(noisy.axes(), FitLimits { max_scatter: 0.06 }) succeeds
+}
+
+test "every direction is within 4° of a probe" (seed: u32) {
+  var rng = random.new(seed)
+  near = 4.0.to_radians().cos()
+  for direction in anywhere(edit rng, 50) + [vec3(0.0, 0.0, 1.0), vec3(0.0, 0.0, -1.0)] {
+    expect probes.any(target => target.dot(direction) >= near)
+  }
+}

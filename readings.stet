@@ -1,0 +1,14 @@
+// A collar's readings, with a column for each axis so that a vector loop can load them directly.
+
+import vectors { Vec3, vec3 }
+
+// One sensor's readings along the collar's own axes, which have to be right-handed.
+pub data Axes { x: [F32], y: [F32], z: [F32] } where y.size == x.size and z.size == x.size
+
+pub fn Axes.size(self) -> Size { @x.size }
+
+pub fn Axes.at(self, sample: Size) -> Vec3<F64> {
+  require sample < @x.size
+
+  vec3(F64(@x[sample]), F64(@y[sample]), F64(@z[sample]))
+}
