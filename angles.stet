@@ -12,7 +12,7 @@ pub inline fn atan2(y: F32, x: F32) -> F32 {
   in_octant = slope * polynomial(slope * slope, atan_terms)
   in_quadrant = if is_steep { 90.0 - in_octant } else { in_octant }
   in_half = if x < 0.0 { 180.0 - in_quadrant } else { in_quadrant }
-  in_half.copysign(y)
+  if y < 0.0 { -in_half } else { in_half }
 }
 
 // Returns the sine and the cosine of an angle from -360 to 360, to within a millionth.

@@ -12,3 +12,17 @@ pub fn Axes.at(self, sample: Size) -> Vec3<F64> {
 
   vec3(F64(@x[sample]), F64(@y[sample]), F64(@z[sample]))
 }
+
+// The samples of a recording, or of one batch of it.
+pub data Readings {
+  // The slow part of the acceleration, in g. It points up, as an accelerometer at rest reports it.
+  gravity: Axes,
+
+  // What's left of the acceleration, in g.
+  movement: Axes,
+
+  // The compass, in the unit that it was calibrated in.
+  field: Axes,
+} where movement.x.size == gravity.x.size and field.x.size == gravity.x.size
+
+pub fn Readings.size(self) -> Size { @gravity.x.size }

@@ -1,0 +1,130 @@
+// The vector loop that turns readings into tilt, heading and speed.
+
+import vectors { Vec3, vec3 }
+import cpu/simd512
+import extra/space { Mat3 }
+import ./angles
+import ./mounting
+import ./readings { Axes, Readings }
+import ./settings { Settings }
+
+// The settings in the form that the loop uses. The mounting is folded into the compass's matrix,
+// and the limits on dip are sines, so that a sample needs no angle to be tested.
+pub type Model {
+  to_animal: Mat3<F32>,
+  field_offset: Vec3<F32>,
+  field_to_animal: Mat3<F32>,
+  strength_tolerance: F32,
+  min_dip_sine: F32,
+  max_dip_sine: F32,
+  declination: F32,
+  min_effort: F32,
+  base_speed: F32,
+  speed_per_g: F32,
+  top_speed: F32,
+}
+
+pub fn Model.new(settings: Settings) -> Model {
+  to_animal = mounting.to_animal(settings.mounting)
+  (site, gait) = (settings.site, settings.gait)
+  (min_dip, max_dip) = match site.dip {
+    some(dip) => (dip - site.dip_tolerance, dip + site.dip_tolerance)
+    none => (-90.0, 90.0)
+  }
+
+  Model {
+    to_animal: to_animal.to_f32(),
+    field_offset: settings.calibration.offset.to_f32(),
+    field_to_animal: to_animal.times(settings.calibration.matrix).to_f32(),
+    strength_tolerance: F32(site.strength_tolerance),
+    min_dip_sine: dip_sine(min_dip),
+    max_dip_sine: dip_sine(max_dip),
+    declination: F32(site.declination),
+    min_effort: F32(gait.min_effort),
+    base_speed: F32(gait.base_speed),
+    speed_per_g: F32(gait.speed_per_g),
+    top_speed: F32(gait.top_speed),
+  }
+}
+
+// The sine falls again beyond the vertical, so a limit that's out there is taken as the vertical.
+fn dip_sine(degrees: F64) -> F32 { F32(degrees.clamp(-90.0, 90.0).to_radians().sin()) }
+
+// Outside these strengths, in g, the animal is falling or the sensor has failed, and the reading
+// doesn't say which way is up.
+const min_gravity: F32 = 0.25
+const max_gravity: F32 = 4.0
+
+// Roll and heading are angles of a projection, which shrinks to nothing as the animal or the field
+// turns vertical. Below this part of its full length, the angle would be mostly noise.
+const min_projection: F32 = 0.01
+
+// Fills the four columns, with NaN for a value that a sample doesn't supply.
+pub simd fn measure(
+  model: Model,
+  readings: Readings,
+  edit pitch: [F32],
+  edit roll: [F32],
+  edit heading: [F32],
+  edit speed: [F32],
+) {
+  require pitch.size == readings.size(), roll.size == pitch.size
+  require heading.size == pitch.size, speed.size == pitch.size
+
+  simd512.enable()
+  for i in 0..pitch.size {
+    up = model.up(load(readings.gravity, i))
+    (pitch[i], roll[i]) = tilt(up)
+    heading[i] = model.heading(up, model.field(load(readings.field, i)))
+    speed[i] = model.speed(load(readings.movement, i))
+  }
+}
+
+inline fn load(axes: Axes, sample: Size) -> Vec3<F32> {
+  require sample < axes.x.size
+
+  vec3(axes.x[sample], axes.y[sample], axes.z[sample])
+}
+
+// Returns a unit vector in the animal's axes, or NaNs, which every angle then inherits.
+inline fn Model.up(self, gravity: Vec3<F32>) -> Vec3<F32> {
+  strength = gravity.length()
+  is_usable = (strength >= min_gravity) & (strength <= max_gravity)
+  @to_animal.apply(gravity).scale(if is_usable { 1.0 / strength } else { F32.nan() })
+}
+
+inline fn Model.field(self, reading: Vec3<F32>) -> Vec3<F32> {
+  @field_to_animal.apply(reading - @field_offset)
+}
+
+// Returns the pitch and the roll.
+inline fn tilt(up: Vec3<F32>) -> (F32, F32) {
+  across = (up.y * up.y + up.z * up.z).sqrt()
+  roll = angles.atan2(up.y, up.z)
+  (angles.atan2(up.x, across), if across >= min_projection { roll } else { F32.nan() })
+}
+
+inline fn Model.is_plausible(self, up: Vec3<F32>, field: Vec3<F32>) -> Bool {
+  strength = field.length()
+  downward = -field.dot(up)
+  has_right_dip = (downward >= @min_dip_sine * strength) & (downward <= @max_dip_sine * strength)
+  ((strength - 1.0).abs() <= @strength_tolerance) & has_right_dip
+}
+
+inline fn Model.heading(self, up: Vec3<F32>, field: Vec3<F32>) -> F32 {
+  east = field.cross(up)
+  north = up.cross(east)
+  projection_squared = east.x * east.x + north.x * north.x
+  is_defined = projection_squared >= min_projection * min_projection * field.length_squared()
+  heading = angles.bearing(angles.atan2(east.x, north.x) + @declination)
+  if @is_plausible(up, field) & is_defined { heading } else { F32.nan() }
+}
+
+// A vector's length is the same in any axes, so the mounting doesn't matter here.
+inline fn Model.speed(self, movement: Vec3<F32>) -> F32 {
+  effort = movement.length()
+  estimate = effort.mul_add(@speed_per_g, @base_speed)
+  moving = if estimate < @top_speed { estimate } else { @top_speed }
+  speed = if effort < @min_effort { 0.0 } else { moving }
+  if effort < F32.infinity() { speed } else { F32.nan() }
+}
