@@ -1,0 +1,91 @@
+// Decides which position fixes to believe.
+
+// A position in whole map units, and the sample at which it was taken.
+pub data Fix { sample: Int, east: i32, north: i32 }
+
+pub type Reason =
+  | outside_recording  // The track has no such sample.
+  | repeated           // Another fix was accepted for that sample.
+  | too_far            // The animal couldn't have been there and at the accepted fixes too.
+
+pub data Rejection { fix: Fix, reason: Reason }
+
+// Each fix is in one of these lists, which are both in order of time.
+pub data Screened { accepted: List<Fix>, rejected: List<Rejection> }
+
+// How far apart two fixes may be, in map units.
+pub data Reach { per_sample: F64, slack: F64 }
+
+// Accepts as many fixes as the animal could have visited in turn. Testing each one against the last
+// would be simpler, but a wild first fix would then cost all the good ones after it.
+pub fn screen(fixes: [Fix], sample_count: Size, reach: Reach) -> Screened {
+  in_order = fixes.sorted_by(fix => fix.sample)
+  candidates = in_order.filter(fix => 0 <= fix.sample < sample_count)
+  accepted = longest_route(candidates, reach)
+  Screened { rejected: rejections(in_order, accepted, sample_count), accepted }
+}
+
+// The best route that ends at some fix.
+data Route { stops: Int, length: F64, previous: Size? }
+
+// A wild fix makes a detour, so of two routes with as many stops, the shorter is the likelier.
+fn Route.beats(self, other: Route) -> Bool {
+  @stops > other.stops or (@stops == other.stops and @length < other.length)
+}
+
+fn longest_route(fixes: [Fix], reach: Reach) -> List<Fix> {
+  var routes = List<Route>(), best_so_far = List<Size>()
+  for at, fix in fixes {
+    var route = Route { stops: 1, length: 0.0, previous: none }
+    for from in reverse 0..fixes.partition_point(other => other.sample < fix.sample) {
+      // Nothing this early can do as well, which usually ends the search after one fix.
+      if routes[best_so_far[from]].stops + 1 < route.stops { break }
+
+      hop = distance(fixes[from], fix)
+      if hop > reach.per_sample * F64(fix.sample - fixes[from].sample) + reach.slack { continue }
+      longer = Route {
+        stops: routes[from].stops + 1,
+        length: routes[from].length + hop,
+        previous: from,
+      }
+
+      if not route.beats(longer) { route = longer }
+    }
+
+    routes.push(route)
+    best = best_so_far.last() else at
+    best_so_far.push(if route.beats(routes[best]) { at } else { best })
+  }
+
+  var stops = List<Fix>(), next: Size? = best_so_far.last()
+  while next is some(at) {
+    stops.push(fixes[at])
+    next = routes[at].previous
+  }
+
+  stops.reversed()
+}
+
+fn distance(a: Fix, b: Fix) -> F64 {
+  (east, north) = (F64(a.east) - F64(b.east), F64(a.north) - F64(b.north))
+  (east * east + north * north).sqrt()
+}
+
+fn rejections(in_order: [Fix], accepted: [Fix], sample_count: Size) -> List<Rejection> {
+  var rejected = List<Rejection>(), matched = 0
+  taken = Set.of(accepted.map(fix => fix.sample))
+  for fix in in_order {
+    if accepted.get(matched) == fix {
+      matched += 1
+    } else if not (0 <= fix.sample < sample_count) {
+      rejected.push(Rejection { fix, reason: :outside_recording })
+    } else {
+      rejected.push(Rejection {
+        fix,
+        reason: if taken.has(fix.sample) { :repeated } else { :too_far },
+      })
+    }
+  }
+
+  rejected
+}

@@ -1,0 +1,70 @@
+const reach = Reach { per_sample: 2.0, slack: 1.0 }
+
+fn fix_at(sample: Int, east: i32) -> Fix { Fix { sample, east, north: 0 } }
+
+test "a wild fix costs only itself, wherever it comes" {
+  wild_at = each(0..5)
+  var good = List.filled_by(5, i => fix_at(10 * i, i32(5 * i)))
+  var all = copy good
+  all[wild_at].east = each(-40, 60, i32.max_value(), i32.min_value())
+  _ = good.remove(wild_at)
+  rejected: List<Rejection> = [Rejection { fix: all[wild_at], reason: :too_far }]
+  expect screen(all, 50, reach) == Screened { accepted: good, rejected }
+}
+
+test "the reach is the top speed for the time between, plus the slack" {
+  expect screen([fix_at(0, 0), fix_at(10, 21)], 11, reach).accepted.size == 2
+  expect screen([fix_at(0, 0), fix_at(10, 22)], 11, reach).accepted == [fix_at(0, 0)]
+}
+
+test "fixes may be unsorted, repeated or outside the recording" {
+  (first, last) = (fix_at(0, 0), fix_at(9, 3))
+  (early, late) = (fix_at(each(-1, Int.min_value()), 0), fix_at(each(10, Int.max_value()), 3))
+  found = screen([late, last, fix_at(9, 8), early, first, first], 10, reach)
+  expect found.accepted == [first, last]
+  expect found.rejected == [
+    Rejection { fix: early, reason: :outside_recording },
+    Rejection { fix: first, reason: :repeated },
+    Rejection { fix: fix_at(9, 8), reason: :repeated },
+    Rejection { fix: late, reason: :outside_recording },
+  ]
+}
+
+type When = Int where -1 <= it <= 8
+type Place = i32 where -9 <= it <= 9
+type Few = List<(When, Place, Place)> where it.size <= 8
+
+// Returns the length of a trip through the fixes, or none if it can't be made.
+fn trip_length(stops: [Fix]) -> F64? {
+  if stops.any(fix => fix.sample < 0 or fix.sample >= 8) { return none }
+  var length = 0.0
+  for i in 1..stops.size {
+    (a, b) = (stops[i - 1], stops[i])
+    square = Int(a.east - b.east).pow(2) + Int(a.north - b.north).pow(2)
+    if b.sample <= a.sample or square > (2 * (b.sample - a.sample) + 1).pow(2) { return none }
+    length += F64(square).sqrt()
+  }
+
+  length
+}
+
+test "no other choice of fixes is better, and none goes missing" (few: Few) {
+  fixes = few.map(((sample, east, north)) => Fix { sample, east, north })
+  found = screen(fixes, 8, reach)
+  reported = found.accepted + found.rejected.map(rejection => rejection.fix)
+  expect reported.size == fixes.size
+  expect fixes.all(fix => reported.count(f => f == fix) == fixes.count(f => f == fix))
+
+  length = trip_length(found.accepted) else panic("the accepted fixes can't all be visited")
+  for choice in 0..1 << fixes.size {
+    var stops = List<Fix>()
+    for i, fix in fixes {
+      if ((choice >> i) & 1) == 1 { stops.push(fix) }
+    }
+
+    if trip_length(stops.sorted_by(fix => fix.sample)) is some(other) {
+      expect stops.size <= found.accepted.size
+      expect stops.size < found.accepted.size or other >= length - 1e-9
+    }
+  }
+}
