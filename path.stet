@@ -1,0 +1,110 @@
+// Pins the animal's steps to its fixes.
+
+import vectors { Vec2, vec2 }
+import ./fixes { Fix, Reach, Rejection }
+import ./settings { NotNegative, Positive }
+import ./steps { Drift, OffMap, Steps, Travel, no_drift }
+import ./track { Track }
+
+pub data MapSettings {
+  units_per_meter: Positive = 1.0,
+
+  // How many meters a good fix may be from where the animal really was.
+  fix_error: NotNegative = 50.0,
+}
+
+// A position for each sample, and what became of each fix. The fixes are in order of time.
+pub type Path {
+  pub readonly east: List<i32>,
+  pub readonly north: List<i32>,
+  pub readonly accepted: List<Fix>,
+  pub readonly rejected: List<Rejection>,
+}
+  claim @north.size == @east.size
+  claim every fix in @accepted { passes_through(@east, @north, fix) }
+
+spec fn passes_through(east: [i32], north: [i32], fix: Fix) -> Bool {
+  0 <= fix.sample < min(east.size, north.size)
+    and east[fix.sample] == fix.east
+    and north[fix.sample] == fix.north
+}
+
+pub type PathError = no_fix | off_map
+
+pub PathError is Shown {
+  fn text(self) -> Text {
+    match self {
+      :no_fix => "no fix falls within the recording"
+      :off_map => "the path leaves the range of an i32, so lower units_per_meter or move the origin"
+    }
+  }
+}
+
+// Sketches the path of a track through its fixes, which may be in any order.
+pub fn sketch(track: Track, given: [Fix], map: MapSettings = MapSettings {}) -> Path
+    fails PathError {
+  claim if succeeds { result.east.size == track.size() }
+
+  scale = map.units_per_meter / track.settings.samples_per_second
+  reach = Reach {
+    per_sample: track.settings.gait.top_speed * scale,
+    slack: 2.0 * map.fix_error * map.units_per_meter,
+  }
+
+  screened = fixes.screen(given, track.size(), reach)
+  if screened.accepted.is_empty() { fail :no_fix }
+
+  var east = List.filled(track.size(), i32(0)), north = List.filled(track.size(), i32(0))
+  all_steps = Steps { heading: track.heading, speed: track.speed, scale }
+  walk_legs(all_steps, screened.accepted, edit east, edit north) catch OffMap(_) { fail :off_map }
+  pin(screened.accepted, edit east, edit north)
+  Path { east, north, accepted: screened.accepted, rejected: screened.rejected }
+}
+
+// Fills in the positions. Before the first fix and after the last, nothing shows how far the steps
+// have drifted, so they're left as they are.
+fn walk_legs(all_steps: Steps, accepted: [Fix], edit east: [i32], edit north: [i32]) {
+  require accepted.size > 0
+
+  first = accepted[0]
+  lead_in = all_steps.between(0, first.sample)
+  start = position(first) - steps.total(lead_in).offset
+  steps.walk(lead_in, start, no_drift, edit east[..first.sample], edit north[..first.sample])
+
+  for at, fix in accepted {
+    next = accepted.get(at + 1)
+    (from, to) = (fix.sample, next?.sample else east.size)
+    leg = all_steps.between(from, to)
+    drift = match next {
+      some(goal) => drift_to(position(goal) - position(fix), steps.total(leg), to - from)
+      none => no_drift
+    }
+
+    steps.walk(leg, position(fix), drift, edit east[from..to], edit north[from..to])
+  }
+}
+
+fn position(fix: Fix) -> Vec2<F64> { vec2(F64(fix.east), F64(fix.north)) }
+
+// Shares out the amount by which a leg's steps miss their goal. Errors grow as the animal walks, so
+// a step's share goes by its distance, and an animal at rest stays put. But no step takes more than
+// its own distance, or one twitch in a long rest would leap the whole gap. What's left over is
+// spread evenly over time.
+fn drift_to(goal: Vec2<F64>, travel: Travel, step_count: Int) -> Drift {
+  miss = goal - travel.offset
+  divisor = max(travel.distance, miss.length())
+  if divisor == 0.0 { return no_drift }
+  per_distance = miss / divisor
+  Drift { per_distance, per_step: (miss - per_distance * travel.distance) / F64(step_count) }
+}
+
+// Each leg begins at its fix already, by way of floats. Writing the fixes here as integers makes
+// that certain whatever the vector loops do.
+fn pin(accepted: [Fix], edit east: [i32], edit north: [i32]) {
+  require every i in 1..accepted.size { accepted[i - 1].sample < accepted[i].sample }
+  claim every fix in accepted { passes_through(east, north, fix) }
+
+  for fix in accepted {
+    (east[fix.sample], north[fix.sample]) = (fix.east, fix.north)
+  }
+}

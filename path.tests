@@ -1,0 +1,126 @@
+import random
+import ./settings { Settings }
+import ./world { Truth, track_of, usual }
+
+const eastward = Truth { heading: 90.0 }
+const resting = Truth { effort: 0.0 }
+
+fn fix_at(sample: Int, east: i32, north: i32) -> Fix { Fix { sample, east, north } }
+
+test "with one fix, the steps run backward and forward from it" {
+  path = sketch(track_of(List.filled(5, eastward)), [fix_at(2, 100, 7)])
+  expect path.east == [98, 99, 100, 101, 102] and path.north == [7, 7, 7, 7, 7]
+}
+
+test "the sample rate and the map's unit set a step's length" {
+  track = track_of(List.filled(3, eastward), Settings { ..usual, samples_per_second: 4.0 })
+  expect sketch(track, [fix_at(0, 0, 0)], MapSettings { units_per_meter: 100.0 }).east
+    == [0, 25, 50]
+}
+
+test "the miss is made up while the animal walks, and not while it rests" {
+  track = track_of([eastward, eastward, resting, resting, eastward, eastward, eastward, resting])
+  path = sketch(track, [fix_at(0, 0, 0), fix_at(6, 48, 20)], MapSettings { units_per_meter: 10.0 })
+  expect path.east == [0, 12, 24, 24, 24, 36, 48, 58]
+  expect path.north == [0, 5, 10, 10, 10, 15, 20, 20]
+}
+
+test "a gap that the animal didn't walk is crossed at an even pace" {
+  fixes_apart = [fix_at(0, 0, 0), fix_at(4, 42, 0)]
+  expect sketch(track_of(List.filled(5, resting)), [fix_at(0, 0, 0), fix_at(4, 40, 0)]).east
+    == [0, 10, 20, 30, 40]
+  twitch = track_of([resting, eastward, resting, resting, resting])
+  expect sketch(twitch, fixes_apart).east == [0, 10, 22, 32, 42]
+  expect sketch(twitch, [fix_at(2, 5, 5), fix_at(4, 5, 5)]).east == [4, 4, 5, 5, 5]
+}
+
+test "an implausible field doesn't steer the path" {
+  heading = each(0.0, 90.0, 200.0)
+  disturbed = each(Truth { heading, strength: 1.5 }, Truth { heading, dip: 20.0 })
+  path = sketch(track_of([eastward, disturbed, disturbed, eastward, eastward]), [fix_at(0, 0, 0)])
+  expect path.east == [0, 1, 1, 1, 2] and path.north == [0, 0, 0, 0, 0]
+}
+
+test "a fix is too far once it's beyond the top speed and both fixes' errors" {
+  track = track_of(List.filled(9, resting), Settings { ..usual, samples_per_second: 4.0 })
+  map = MapSettings { units_per_meter: 10.0, fix_error: 5.0 }
+  expect sketch(track, [fix_at(0, 0, 0), fix_at(8, 300, 400)], map).rejected == []
+  far = fix_at(8, 300, 401)
+  path = sketch(track, [fix_at(0, 0, 0), far], map)
+  expect path.rejected == [Rejection { fix: far, reason: :too_far }] and path.north[8] == 0
+}
+
+test "a path needs a fix, and has to fit on the map" {
+  track = track_of([eastward, eastward])
+  expect sketch(track, []) fails :no_fix
+  expect sketch(track, [fix_at(2, 0, 0)]) fails :no_fix
+  expect sketch(track_of([]), [fix_at(0, 0, 0)]) fails :no_fix
+  expect sketch(track, [fix_at(0, i32.max_value(), 0)]) fails :off_map
+  expect sketch(track, [fix_at(1, i32.min_value(), 0)]) fails :off_map
+}
+
+// A wandering track with rests and bad readings, and some fixes that have nothing to do with it.
+fn any_outing(seed: u64) -> (Track, List<Fix>) {
+  var rng = random.new(seed), heading = 0.0
+  truths = List.filled_by(1 + rng.below(700), _ => {
+    heading += 10.0 * rng.normal()
+    effort = rng.choice([0.0, 0.0, 0.1, 0.25, 1.0, F64.nan()]) else panic("no choices")
+    Truth { heading, effort, strength: if rng.chance(0.1) { 2.0 } else { 1.0 } }
+  })
+
+  given = List.filled_by(1 + rng.below(6), _ => {
+    fix_at(rng.below(truths.size), i32(rng.below(20_000)), i32(rng.below(20_000) - 2_000_000_000))
+  })
+
+  (track_of(truths), given)
+}
+
+const centimeters = MapSettings { units_per_meter: 100.0 }
+
+fn point(path: Path, sample: Int) -> Vec2<F64> {
+  vec2(F64(path.east[sample]), F64(path.north[sample]))
+}
+
+fn walked(track: Track, sample: Int) -> F64 { 100.0 * F64(track.at(sample).speed else 0.0) }
+
+test "the path meets every accepted fix, without a jump" (seed: u64) {
+  (track, given) = any_outing(seed)
+  path = sketch(track, given, centimeters)
+  expect path.accepted.all(fix => point(path, fix.sample) == position(fix))
+  for i in 1..path.accepted.size {
+    (a, b) = (path.accepted[i - 1], path.accepted[i])
+    even_pace = (position(b) - position(a)).length() / F64(b.sample - a.sample)
+    for sample in a.sample..b.sample {
+      moved = (point(path, sample + 1) - point(path, sample)).length()
+      expect moved <= 2.0 * walked(track, sample) + even_pace + 1.42
+    }
+  }
+}
+
+// The plain version adds up the whole track first, and then shifts each point.
+test "the path matches a plain version" (seed: u64) {
+  (track, given) = any_outing(seed)
+  path = sketch(track, given, centimeters)
+  var points: List<Vec2<F64>> = [vec2(0.0, 0.0)], odometer: List<F64> = [0.0]
+  for i in 0..track.size() {
+    angle = track.at(i).heading.map(heading => F64(heading).to_radians())
+    direction = angle.map(a => vec2(a.sin(), a.cos())) else vec2(0.0, 0.0)
+    points.push(points[i] + direction * walked(track, i))
+    odometer.push(odometer[i] + walked(track, i))
+  }
+
+  for i in 0..track.size() {
+    a = path.accepted.last_where(fix => fix.sample <= i) else path.accepted[0]
+    var expected = position(a) + points[i] - points[a.sample]
+    if a.sample < i and path.accepted.first_where(fix => fix.sample > i) is some(b) {
+      miss = position(b) - (position(a) + points[b.sample] - points[a.sample])
+      length = odometer[b.sample] - odometer[a.sample]
+      by_time = F64(i - a.sample) / F64(b.sample - a.sample)
+      by_distance = if length > 0.0 { (odometer[i] - odometer[a.sample]) / length } else { 0.0 }
+      walkable = if length >= miss.length() { 1.0 } else { length / miss.length() }
+      expected += miss * (walkable * by_distance + (1.0 - walkable) * by_time)
+    }
+
+    expect (point(path, i) - expected).max_abs_component() <= 0.55
+  }
+}
