@@ -1,4 +1,3 @@
-import vectors { vec3 }
 import ./settings { Gait, Site }
 import ./world { Truth, add_samples, is_near_angle, sense, track_of, usual }
 
