@@ -1,0 +1,72 @@
+// Runs a long recording through the package, checks the results and prints the time of each stage.
+// The recording is the demo's outing over and over, for a week or for the days that are given.
+
+import collar { Fix, Mounting, Settings, Site, Track }
+import ../demo/deer
+
+fn timed<T: Owned, E>(stage: Str, samples: Int, work: fn() -> T fails E) -> T fails E {
+  start = Clock.monotonic()
+  answer = work()
+  elapsed = Clock.monotonic() - start
+  each_sample = elapsed.float_seconds() * 1e9 / F64(samples)
+  Console.print("{stage}: {elapsed.ms()} ms, {each_sample.to_fixed(1)} ns a sample")
+  answer
+}
+
+fn main() {
+  days = match Env.args() {
+    [] => 7
+    [word] => word.to_int() else panic("give a number of days")
+    else => panic("give a number of days")
+  }
+
+  (tumble, outing, laps) = (deer.tumble(), deer.outing(), 12 * days)
+  lap = outing.truth.size
+  samples = laps * lap
+  Console.print("{days} days, {samples.with_commas()} samples")
+
+  // Each lap begins where the last one ended, and has the same wild fix.
+  (first, last) = (outing.fixes[0], outing.fixes[outing.fixes.size - 1])
+  var fixes = List<Fix>()
+  for n in 0..laps {
+    for fix in outing.fixes {
+      east = i32(fix.east + n * (last.east - first.east))
+      north = i32(fix.north + n * (last.north - first.north))
+      fixes.push(Fix { sample: fix.sample + n * lap, east, north })
+    }
+  }
+
+  var track = Track.new(Settings {
+    samples_per_second: F64(deer.samples_per_second),
+    calibration: collar.calibrate(tumble.axes()),
+    mounting: Mounting { pitch: -15.0 },
+    site: Site { dip: 65.0 },
+  })
+
+  _ = timed("posture", samples, () => {
+    for _ in 0..laps { track.add(outing.readings()) }
+    track.size()
+  })
+
+  path = timed("path", samples, () => collar.sketch_path(track, fixes))
+  slips = timed("slips", samples, () => collar.find_slips(track))
+
+  check(track.heading.count(heading => heading.is_nan()) == 600 * laps, "headings near the fence")
+  check(slips.size == laps, "slips")
+  check(path.rejected.size == laps and path.accepted.size == fixes.size - laps, "fixes")
+  check(
+    path.accepted.all(
+      fix => path.east[fix.sample] == fix.east and path.north[fix.sample] == fix.north
+    ),
+    "pinning",
+  )
+  for i in 1..samples {
+    moved =
+      Int(path.east[i] - path.east[i - 1]).abs() + Int(path.north[i] - path.north[i - 1]).abs()
+    check(moved <= 2, "the length of a step")
+  }
+}
+
+fn check(is_right: Bool, what: Str) {
+  if not is_right { panic("wrong result: {what}") }
+}
