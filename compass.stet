@@ -40,6 +40,15 @@ pub CalibrationError is Shown {
 // Works out a calibration from compass readings, in any unit, that were taken while the collar was
 // turned every way.
 pub fn calibrate(field: Axes, limits: FitLimits = FitLimits {}) -> Calibration {
+  // No direction is far from all of the calibrated readings.
+  claim if succeeds {
+    every target in probes {
+      any sample in 0..field.size() {
+        result.correct(field.at(sample)).normalize_or_zero().dot(target) >= min_closeness
+      }
+    }
+  }
+
   points = List.filled_by(field.size(), sample => field.at(sample))
   if points.find_where(point => not point.is_finite()) is some(sample) {
     fail CalibrationError.not_finite(sample)

@@ -70,14 +70,30 @@ pub simd fn measure(
 ) {
   require pitch.size == readings.size(), roll.size == pitch.size
   require heading.size == pitch.size, speed.size == pitch.size
+  claim every i in 0..heading.size {
+    heading[i].is_nan() or has_plausible_field(model, readings, i)
+  }
 
   simd512.enable()
   for i in 0..pitch.size {
+    invariant every j in 0..i {
+      heading[j].is_nan() or has_plausible_field(model, readings, j)
+    }
+
     up = model.up(load(readings.gravity, i))
     (pitch[i], roll[i]) = tilt(up)
     heading[i] = model.heading(up, model.field(load(readings.field, i)))
     speed[i] = model.speed(load(readings.movement, i))
   }
+}
+
+// The calibrated field has the Earth's strength, and its downward part fits the site's dip.
+pub spec fn has_plausible_field(model: Model, readings: Readings, sample: Int) -> Bool {
+  if not (0 <= sample < readings.size()) { return false }
+  field = model.field(load(readings.field, sample))
+  downward = -field.dot(model.up(load(readings.gravity, sample)))
+  (field.length() - 1.0).abs() <= model.strength_tolerance
+    and model.min_dip_sine * field.length() <= downward <= model.max_dip_sine * field.length()
 }
 
 inline fn load(axes: Axes, sample: Size) -> Vec3<F32> {

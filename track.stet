@@ -31,6 +31,13 @@ pub fn Track.size(self) -> Size { @pitch.size }
 
 // Measures the next batch of samples. The results don't depend on where the batches are cut.
 pub fn Track.add(edit self, readings: Readings) {
+  claim @size() == old @size() + readings.size()
+  claim identical(@heading[..old @size()], old @heading)
+  claim every i in 0..readings.size() {
+    @heading[old @size() + i].is_nan()
+      or posture.has_plausible_field(Model.new(@settings), readings, i)
+  }
+
   start = @pitch.size
   @pitch.grow_by(readings.size(), 0.0)
   @roll.grow_by(readings.size(), 0.0)
