@@ -19,10 +19,17 @@ pub data Reach { per_sample: F64, slack: F64 }
 // Accepts as many fixes as the animal could have visited in turn. Testing each one against the last
 // would be simpler, but a wild first fix would then cost all the good ones after it.
 pub fn screen(fixes: [Fix], sample_count: Size, reach: Reach) -> Screened {
+  claim every fix in result.accepted { fixes.has(fix) }
+  claim every fix in fixes { is_reported(fix, result.accepted, result.rejected) }
+
   in_order = fixes.sorted_by(fix => fix.sample)
   candidates = in_order.filter(fix => 0 <= fix.sample < sample_count)
   accepted = longest_route(candidates, reach)
   Screened { rejected: rejections(in_order, accepted, sample_count), accepted }
+}
+
+pub spec fn is_reported(fix: Fix, accepted: [Fix], rejected: [Rejection]) -> Bool {
+  accepted.has(fix) or any rejection in rejected { rejection.fix == fix }
 }
 
 // The best route that ends at some fix.
@@ -34,6 +41,8 @@ fn Route.beats(self, other: Route) -> Bool {
 }
 
 fn longest_route(fixes: [Fix], reach: Reach) -> List<Fix> {
+  claim every fix in result { fixes.has(fix) }
+
   var routes = List<Route>(), best_so_far = List<Size>()
   for at, fix in fixes {
     var route = Route { stops: 1, length: 0.0, previous: none }
@@ -58,9 +67,11 @@ fn longest_route(fixes: [Fix], reach: Reach) -> List<Fix> {
   }
 
   var stops = List<Fix>(), next: Size? = best_so_far.last()
-  while next is some(at) {
-    stops.push(fixes[at])
-    next = routes[at].previous
+  for at, fix in reverse fixes {
+    if next == at {
+      stops.push(fix)
+      next = routes[at].previous
+    }
   }
 
   stops.reversed()
@@ -72,9 +83,13 @@ fn distance(a: Fix, b: Fix) -> F64 {
 }
 
 fn rejections(in_order: [Fix], accepted: [Fix], sample_count: Size) -> List<Rejection> {
+  claim every fix in in_order { is_reported(fix, accepted, result) }
+
   var rejected = List<Rejection>(), matched = 0
   taken = Set.of(accepted.map(fix => fix.sample))
-  for fix in in_order {
+  for at, fix in in_order {
+    invariant every earlier in in_order[..at] { is_reported(earlier, accepted, rejected) }
+
     if accepted.get(matched) == fix {
       matched += 1
     } else if not (0 <= fix.sample < sample_count) {

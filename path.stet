@@ -44,6 +44,13 @@ pub PathError is Shown {
 pub fn sketch(track: Track, given: [Fix], map: MapSettings = MapSettings {}) -> Path
     fails PathError {
   claim if succeeds { result.east.size == track.size() }
+  claim if succeeds {
+    every fix in result.accepted { given.has(fix) }
+  }
+
+  claim if succeeds {
+    every fix in given { fixes.is_reported(fix, result.accepted, result.rejected) }
+  }
 
   scale = map.units_per_meter / track.settings.samples_per_second
   reach = Reach {
