@@ -13,6 +13,9 @@ import ./settings { Settings }
 pub type Model {
   to_animal: Mat3<F32>,
   field_offset: Vec3<F32>,
+
+  // What rounding took from the offset, which matters if that's much larger than the field.
+  field_offset_rest: Vec3<F32>,
   field_to_animal: Mat3<F32>,
   strength_tolerance: F32,
   min_dip_sine: F32,
@@ -26,7 +29,7 @@ pub type Model {
 
 pub fn Model.new(settings: Settings) -> Model {
   to_animal = mounting.to_animal(settings.mounting)
-  (site, gait) = (settings.site, settings.gait)
+  (site, gait, offset) = (settings.site, settings.gait, settings.calibration.offset)
   (min_dip, max_dip) = match site.dip {
     some(dip) => (dip - site.dip_tolerance, dip + site.dip_tolerance)
     none => (-90.0, 90.0)
@@ -34,7 +37,8 @@ pub fn Model.new(settings: Settings) -> Model {
 
   Model {
     to_animal: to_animal.to_f32(),
-    field_offset: settings.calibration.offset.to_f32(),
+    field_offset: offset.to_f32(),
+    field_offset_rest: (offset - offset.to_f32().to_f64()).to_f32(),
     field_to_animal: to_animal.times(settings.calibration.matrix).to_f32(),
     strength_tolerance: F32(site.strength_tolerance),
     min_dip_sine: dip_sine(min_dip),
@@ -110,7 +114,7 @@ inline fn Model.up(self, gravity: Vec3<F32>) -> Vec3<F32> {
 }
 
 inline fn Model.field(self, reading: Vec3<F32>) -> Vec3<F32> {
-  @field_to_animal.apply(reading - @field_offset)
+  @field_to_animal.apply(reading - @field_offset - @field_offset_rest)
 }
 
 // Returns the pitch and the roll.

@@ -97,3 +97,9 @@ test "they match when a sensor returns any number at all" (value: F32) {
   (samples[6].field.x, samples[7].field.y, samples[8].field.z) = (odd, odd, odd)
   _ = compare(samples, usual)
 }
+
+test "they match for a compass whose counts are centered far from zero" {
+  var rng = random.new(1), settings = usual
+  settings.calibration.offset = vec3(32_768.3, 32_700.7, 32_801.1)
+  expect compare(List.filled_by(5000, _ => any_sample(edit rng, settings)), settings) > 500
+}
