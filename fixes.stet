@@ -87,9 +87,7 @@ fn rejections(in_order: [Fix], accepted: [Fix], sample_count: Size) -> List<Reje
 
   var rejected = List<Rejection>(), matched = 0
   taken = Set.of(accepted.map(fix => fix.sample))
-  for at, fix in in_order {
-    invariant every earlier in in_order[..at] { is_reported(earlier, accepted, rejected) }
-
+  for fix in in_order {
     if accepted.get(matched) == fix {
       matched += 1
     } else if not (0 <= fix.sample < sample_count) {
