@@ -101,5 +101,6 @@ test "they match when a sensor returns any number at all" (value: F32) {
 test "they match for a compass whose counts are centered far from zero" {
   var rng = random.new(1), settings = usual
   settings.calibration.offset = vec3(32_768.3, 32_700.7, 32_801.1)
+  settings.site.dip = each(60.0, 80.0)  // A steep field magnifies any error in the offset.
   expect compare(List.filled_by(5000, _ => any_sample(edit rng, settings)), settings) > 500
 }
