@@ -11,9 +11,23 @@ SPEC.md is a short brief, so these were decided without the owner.
 
 ## Rules that must always hold
 1. My path passes exactly through every accepted fix, in whole map units.
-2. The path doesn't jump to reach a fix.
+2. The path doesn't jump to reach a fix, but closes the gap over the whole way there.
 3. A sample with an implausible magnetic field never gives me a heading, or steers my path.
 4. I don't get a calibration from readings that cover too few directions.
 5. The angles that I get are within 0.01° of the plain version's.
 6. No fix is dropped without my being told, and one wild fix doesn't cost me the good ones.
 7. An animal that lies on its side isn't mistaken for a slipped collar.
+
+## Other rules
+- Calibration fails with `:poor_fit` if the readings point every way but scatter by over 3% or are stretched by over 2 to 1. `FitLimits` changes both. A noisy collar that's held still gets this failure too.
+- Calibration drops no readings, so one large spike can get it refused.
+- The 38° limit is tested at 2,000 directions, so a hole whose radius is up to 42° may pass.
+- A sample whose gravity is outside 0.25 to 4 g has no angles.
+- There's no roll within 0.57° of vertical, and no heading if cos(pitch) × cos(dip) is under 0.01.
+- Speed is over the ground, and isn't scaled by pitch, since a collar's pitch mostly shows how the head is held. It's capped at the gait's top speed. A movement reading that isn't finite gives no speed.
+- A sample with no heading adds no step of its own, and doesn't borrow an earlier heading.
+- Between two fixes, the amount by which the steps miss is shared out by distance walked, with or without a heading. No step takes more than its own distance, and the rest is spread evenly over time.
+- Before the first fix and after the last, the steps aren't corrected.
+- Two fixes can both be accepted if they're at different samples, and no further apart than the top speed allows plus twice `fix_error` (50 m). Of two equally large sets of fixes, the one with the shorter route wins, and then the earlier.
+- Slips are judged 5 seconds of movement at a time, by the mean cosine of the roll, so a spinning collar counts too. Rests are ignored, and a slip can span one. `SlipSettings` changes the limits.
+- A slip is only reported. It changes no angle or position.
