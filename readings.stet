@@ -26,3 +26,19 @@ pub data Readings {
 } where movement.x.size == gravity.x.size and field.x.size == gravity.x.size
 
 pub fn Readings.size(self) -> Size { @gravity.x.size }
+
+fn Axes.between(self, from: Size, to: Size) -> Axes {
+  require from <= to <= @x.size
+
+  Axes { x: @x[from..to], y: @y[from..to], z: @z[from..to] }
+}
+
+pub fn Readings.between(self, from: Size, to: Size) -> Readings {
+  require from <= to <= @size()
+
+  Readings {
+    gravity: @gravity.between(from, to),
+    movement: @movement.between(from, to),
+    field: @field.between(from, to),
+  }
+}

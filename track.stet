@@ -1,5 +1,6 @@
 // The posture of every sample so far.
 
+import parallel
 import ./posture { Model }
 import ./readings { Readings }
 import ./settings { Settings }
@@ -31,19 +32,16 @@ pub fn Track.size(self) -> Size { @pitch.size }
 
 // Measures the next batch of samples. The results don't depend on where the batches are cut.
 pub fn Track.add(edit self, readings: Readings) {
-  claim @size() == old @size() + readings.size()
-  claim identical(@heading[..old @size()], old @heading)
-  claim every i in 0..readings.size() {
+  tested claim @size() == old @size() + readings.size()
+  tested claim identical(@heading[..old @size()], old @heading)
+  tested claim every i in 0..readings.size() {
     @heading[old @size() + i].is_nan()
       or posture.has_plausible_field(Model.new(@settings), readings, i)
   }
 
   start = @pitch.size
-  @pitch.grow_by(readings.size(), 0.0)
-  @roll.grow_by(readings.size(), 0.0)
-  @heading.grow_by(readings.size(), 0.0)
-  @speed.grow_by(readings.size(), 0.0)
-  posture.measure(
+  grow(edit @pitch, edit @roll, edit @heading, edit @speed, readings.size())
+  measure_in_parts(
     Model.new(@settings),
     readings,
     edit @pitch[start..],
@@ -51,6 +49,78 @@ pub fn Track.add(edit self, readings: Readings) {
     edit @heading[start..],
     edit @speed[start..],
   )
+}
+
+// A smaller batch is done sooner on one core than it can be shared out.
+const min_shared_batch = 8192
+const part_size = 2048
+
+// Getting fresh memory from the system takes about as long as measuring does, so each column gets
+// its own on a separate core.
+fn grow(
+  edit pitch: List<F32>,
+  edit roll: List<F32>,
+  edit heading: List<F32>,
+  edit speed: List<F32>,
+  count: Size,
+) {
+  if count < min_shared_batch {
+    grow_column(edit pitch, count)
+    grow_column(edit roll, count)
+    grow_column(edit heading, count)
+    grow_column(edit speed, count)
+  } else {
+    _ = parallel.both_complete(
+      () => grow_both(edit pitch, edit roll, count),
+      () => grow_both(edit heading, edit speed, count),
+    )
+  }
+}
+
+fn grow_both(edit a: List<F32>, edit b: List<F32>, count: Size) {
+  _ = parallel.both_complete(() => grow_column(edit a, count), () => grow_column(edit b, count))
+}
+
+// The allocator leaves room after a list of 8 MB, so that it then grows without being copied. A
+// column that keeps growing skips to that size. Memory isn't taken up until it's written.
+const long_column = 1 << 18
+const roomy_column = 1 << 21
+
+fn grow_column(edit column: List<F32>, count: Size) {
+  if column.size > 0 and long_column < column.size + count < roomy_column {
+    column.reserve_exact(roomy_column - column.size)
+  }
+
+  column.grow_by(count, 0.0)
+}
+
+fn measure_in_parts(
+  model: Model,
+  readings: Readings,
+  edit pitch: [F32],
+  edit roll: [F32],
+  edit heading: [F32],
+  edit speed: [F32],
+) {
+  require pitch.size == readings.size(), roll.size == pitch.size
+  require heading.size == pitch.size, speed.size == pitch.size
+
+  count = readings.size()
+  if count < min_shared_batch {
+    posture.measure(model, readings, edit pitch, edit roll, edit heading, edit speed)
+    return
+  }
+
+  parallel.each_index(count.ceil_div(part_size), part => {
+    posture.measure(
+      model,
+      readings.between(part * part_size, min((part + 1) * part_size, count)),
+      edit pitch.chunk_up_to(part, part_size),
+      edit roll.chunk_up_to(part, part_size),
+      edit heading.chunk_up_to(part, part_size),
+      edit speed.chunk_up_to(part, part_size),
+    )
+  })
 }
 
 pub fn Track.at(self, sample: Size) -> Posture {

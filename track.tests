@@ -70,3 +70,26 @@ test "it doesn't matter where batches are cut" (sizes: List<u8>) {
   expect cut.size() == all.size
   for i in 0..all.size { expect cut.at(i) == whole.at(i) }
 }
+
+fn bits_of(track: Track) -> List<u32> {
+  (track.pitch + track.roll + track.heading + track.speed).map(value => value.bits())
+}
+
+test "a batch that's shared among cores gives what its samples do one at a time" {
+  samples = List.filled_by(min_shared_batch + each(0, 1, part_size - 1) + 3, i => {
+    strength = if i % 50 == 0 { 2.0 } else { 1.0 }
+    sense(Truth { heading: F64(i), roll: 0.3 * F64(i), effort: F64(i % 7) / 20.0, strength })
+  })
+
+  var shared = Track.new(usual), single = Track.new(usual)
+  add_samples(edit shared, samples[..3])
+  add_samples(edit shared, samples[3..])
+  for sample in samples { add_samples(edit single, [sample]) }
+  expect bits_of(shared) == bits_of(single)
+}
+
+test "a column keeps its values as it skips to a roomy size" {
+  var column = List.filled(long_column, F32(1.0))
+  grow_column(edit column, 2)
+  expect column.size == long_column + 2 and column.count(value => value == 1.0) == long_column
+}
