@@ -63,6 +63,13 @@ const max_gravity: F32 = 4.0
 // turns vertical. Below this part of its full length, the angle would be mostly noise.
 const min_projection: F32 = 0.01
 
+// A row of F32s fills a cache line, and the widest vector.
+const row_size = 16
+const block_size = 4 * row_size
+
+// How many samples ahead the loops ask for memory.
+const lookahead = 128
+
 // Fills the four columns, with NaN for a value that a sample doesn't supply.
 pub simd fn measure(
   model: Model,
@@ -74,16 +81,53 @@ pub simd fn measure(
 ) {
   require pitch.size == readings.size(), roll.size == pitch.size
   require heading.size == pitch.size, speed.size == pitch.size
-  claim every i in 0..heading.size {
+  tested claim every i in 0..heading.size {
     heading[i].is_nan() or has_plausible_field(model, readings, i)
   }
 
   simd512.enable()
-  for i in 0..pitch.size {
-    invariant every j in 0..i {
-      heading[j].is_nan() or has_plausible_field(model, readings, j)
+
+  // A sample's square roots and divisions each wait for the last. Taking a block through them in
+  // three stages lets the processor work on several rows at once. The stages share out the
+  // prefetches, since a burst of them would stall it.
+  var x = [F32(0); block_size], y = [F32(0); block_size], z = [F32(0); block_size]
+  var at: Size = 0
+  while at + block_size <= pitch.size {
+    for row in 0..block_size by row_size {
+      prefetch(readings.gravity, at + row + lookahead)
+      pitch.prefetch(at + row + lookahead)
+      for lane in 0..row_size {
+        k = row + lane
+        up = model.up(load(readings.gravity, at + k))
+        (x[k], y[k], z[k]) = (up.x, up.y, up.z)
+      }
     }
 
+    for row in 0..block_size by row_size {
+      prefetch(readings.field, at + row + lookahead)
+      roll.prefetch(at + row + lookahead)
+      for lane in 0..row_size {
+        k = row + lane
+        (pitch[at + k], roll[at + k]) = tilt(vec3(x[k], y[k], z[k]))
+      }
+    }
+
+    for row in 0..block_size by row_size {
+      prefetch(readings.movement, at + row + lookahead)
+      heading.prefetch(at + row + lookahead)
+      speed.prefetch(at + row + lookahead)
+      for lane in 0..row_size {
+        k = row + lane
+        field = model.field(load(readings.field, at + k))
+        heading[at + k] = model.heading(vec3(x[k], y[k], z[k]), field)
+        speed[at + k] = model.speed(load(readings.movement, at + k))
+      }
+    }
+
+    at += block_size
+  }
+
+  for i in at..pitch.size {
     up = model.up(load(readings.gravity, i))
     (pitch[i], roll[i]) = tilt(up)
     heading[i] = model.heading(up, model.field(load(readings.field, i)))
@@ -104,6 +148,12 @@ inline fn load(axes: Axes, sample: Size) -> Vec3<F32> {
   require sample < axes.x.size
 
   vec3(axes.x[sample], axes.y[sample], axes.z[sample])
+}
+
+inline fn prefetch(axes: Axes, sample: Int) {
+  axes.x.prefetch(sample)
+  axes.y.prefetch(sample)
+  axes.z.prefetch(sample)
 }
 
 // Returns a unit vector in the animal's axes, or NaNs, which every angle then inherits.
