@@ -1,5 +1,6 @@
 // Pins the animal's steps to its fixes.
 
+import parallel
 import vectors { Vec2, vec2 }
 import ./fixes { Fix, Reach, Rejection }
 import ./settings { NotNegative, Positive }
@@ -63,32 +64,71 @@ pub fn sketch(track: Track, given: [Fix], map: MapSettings = MapSettings {}) -> 
 
   var east = List.filled(track.size(), i32(0)), north = List.filled(track.size(), i32(0))
   all_steps = Steps { heading: track.heading, speed: track.speed, scale }
-  walk_legs(all_steps, screened.accepted, edit east, edit north) catch OffMap(_) { fail :off_map }
+  legs = Legs { steps: all_steps, stops: screened.accepted }
+  legs.walk_all(0, legs.stops.size + 1, edit east, edit north) catch OffMap(_) { fail :off_map }
   pin(screened.accepted, edit east, edit north)
   Path { east, north, accepted: screened.accepted, rejected: screened.rejected }
 }
 
-// Fills in the positions. Before the first fix and after the last, nothing shows how far the steps
-// have drifted, so they're left as they are.
-fn walk_legs(all_steps: Steps, accepted: [Fix], edit east: [i32], edit north: [i32]) {
-  require accepted.size > 0
+// The fixes cut a track into legs. Leg 0 leads to the first fix, and the last leg follows the last.
+data Legs { steps: Steps, stops: [Fix] } where stops.size > 0
 
-  first = accepted[0]
-  lead_in = all_steps.between(0, first.sample)
-  start = position(first) - steps.total(lead_in).offset
-  steps.walk(lead_in, start, no_drift, edit east[..first.sample], edit north[..first.sample])
+// Returns the sample at which a leg begins, which is where the one before it ends.
+fn Legs.start(self, leg: Size) -> Int {
+  if leg == 0 { 0 } else { @stops.get(leg - 1)?.sample else @steps.heading.size }
+}
 
-  for at, fix in accepted {
-    next = accepted.get(at + 1)
-    (from, to) = (fix.sample, next?.sample else east.size)
-    leg = all_steps.between(from, to)
-    drift = match next {
-      some(goal) => drift_to(position(goal) - position(fix), steps.total(leg), to - from)
-      none => no_drift
+// Fewer samples than this are walked sooner on one core than they can be shared out.
+const min_share = 1 << 15
+
+// With more shares, cores would often wait on each other for the same page of fresh memory.
+const max_shares = 24
+
+// Fills in the positions of the legs from..to. No leg depends on another, so they're halved among
+// the cores.
+fn Legs.walk_all(self, from: Size, to: Size, edit east: [i32], edit north: [i32]) {
+  require from <= to
+  decreases to - from
+
+  origin = @start(from)
+  if to - from < 2 or east.size <= max(min_share, @steps.heading.size / max_shares) {
+    for leg in from..to {
+      (a, b) = (@start(leg) - origin, @start(leg + 1) - origin)
+      @walk(leg, edit east[a..b], edit north[a..b])
     }
 
-    steps.walk(leg, position(fix), drift, edit east[from..to], edit north[from..to])
+    return
   }
+
+  middle = (from + to) / 2
+  cut = @start(middle) - origin
+  east.edit_split(cut, (edit early_east, edit late_east) => {
+    north.edit_split(cut, (edit early_north, edit late_north) => {
+      _ = parallel.both_complete(
+        () => @walk_all(from, middle, edit early_east, edit early_north),
+        () => @walk_all(middle, to, edit late_east, edit late_north),
+      )
+    })
+  })
+}
+
+// Before the first fix and after the last, nothing shows how far the steps have drifted, so they're
+// left as they are.
+fn Legs.walk(self, leg: Size, edit east: [i32], edit north: [i32]) {
+  taken = @steps.between(@start(leg), @start(leg + 1))
+  start = if leg == 0 {
+    position(@stops[0]) - steps.total(taken).offset
+  } else {
+    position(@stops[leg - 1])
+  }
+
+  drift = if 0 < leg < @stops.size {
+    drift_to(position(@stops[leg]) - start, steps.total(taken), east.size)
+  } else {
+    no_drift
+  }
+
+  steps.walk(taken, start, drift, edit east, edit north)
 }
 
 fn position(fix: Fix) -> Vec2<F64> { vec2(F64(fix.east), F64(fix.north)) }

@@ -1,5 +1,6 @@
 import random
 import ./settings { Settings }
+import ./stepwise
 import ./world { Truth, track_of, usual }
 
 const eastward = Truth { heading: 90.0 }
@@ -60,9 +61,9 @@ test "a path needs a fix, and has to fit on the map" {
 }
 
 // A wandering track with rests and bad readings, and some fixes that have nothing to do with it.
-fn any_outing(seed: u64) -> (Track, List<Fix>) {
+fn any_outing(seed: u64, min_size: Size = 1) -> (Track, List<Fix>) {
   var rng = random.new(seed), heading = 0.0
-  truths = List.filled_by(1 + rng.below(700), _ => {
+  truths = List.filled_by(min_size + rng.below(700), _ => {
     heading += 10.0 * rng.normal()
     effort = rng.choice([0.0, 0.0, 0.1, 0.25, 1.0, F64.nan()]) else panic("no choices")
     Truth { heading, effort, strength: if rng.chance(0.1) { 2.0 } else { 1.0 } }
@@ -123,4 +124,45 @@ test "the path matches a plain version" (seed: u64) {
 
     expect (point(path, i) - expected).max_abs_component() <= 0.55
   }
+}
+
+fn compare_with_stepwise(track: Track, given: [Fix]) {
+  path = sketch(track, given, centimeters)
+  all = Steps { heading: track.heading, speed: track.speed, scale: 100.0 }
+  lead_in = all.between(0, path.accepted[0].sample)
+  start = position(path.accepted[0]) - stepwise.total(lead_in).offset
+  var expected = stepwise.walk(lead_in, start, no_drift) else panic("off the map")
+  for at, fix in path.accepted {
+    next = path.accepted.get(at + 1)
+    leg = all.between(fix.sample, next?.sample else track.size())
+    drift = match next {
+      some(goal) => drift_to(position(goal) - position(fix), stepwise.total(leg), leg.speed.size)
+      none => no_drift
+    }
+
+    expected += stepwise.walk(leg, position(fix), drift) else panic("off the map")
+  }
+
+  expect List.filled_by(track.size(), i => (path.east[i], path.north[i])) == expected
+}
+
+test "the path is exactly that of walking each leg in turn" (seed: u64) {
+  (track, given) = any_outing(seed)
+  compare_with_stepwise(track, given)
+}
+
+test "that holds when the legs are shared among cores" {
+  (track, _) = any_outing(1, min_size: min_share + 1)
+  last = track.size() - 1
+  cuts: List<List<Int>> = [[0], [last], [0, last], [9, 10, 5000, 20_000, 32_000], [1, 2, 3, 4]]
+  for samples in cuts {
+    compare_with_stepwise(track, samples.map(at => fix_at(at, i32(at), i32(at % 7))))
+  }
+}
+
+test "a path is refused whichever core's share leaves the map" {
+  track = track_of(List.filled(min_share + 1, eastward))
+  (top, bottom) = (i32.max_value(), i32.min_value())
+  expect sketch(track, [fix_at(9, bottom, 0), fix_at(min_share, bottom + 9, 0)]) fails :off_map
+  expect sketch(track, [fix_at(0, top - 9, 0), fix_at(min_share - 9, top, 0)]) fails :off_map
 }
