@@ -82,7 +82,7 @@ fn Legs.start(self, leg: Size) -> Int {
 const min_share = 1 << 15
 
 // With more shares, cores would often wait on each other for the same page of fresh memory.
-const max_shares = 24
+const max_shares = 96
 
 // Fills in the positions of the legs from..to. No leg depends on another, so they're halved among
 // the cores.

@@ -10,6 +10,7 @@ pub data Steps { heading: [F32], speed: [F32], scale: F64 } where speed.size == 
 
 pub fn Steps.between(self, from: Size, to: Size) -> Steps {
   require from <= to <= @heading.size
+  claim result.heading.size == to - from
 
   Steps { heading: @heading[from..to], speed: @speed[from..to], scale: @scale }
 }
@@ -25,15 +26,44 @@ pub const no_drift = Drift { per_distance: vec2(0.0, 0.0), per_step: vec2(0.0, 0
 // The loops work a block at a time, so that their scratch space stays in the first-level cache.
 const block_size = 256
 
-// Steps are summed as F64s, since an F32 sum would lose whole map units within hours.
-inline fn travel_of(heading: F32, speed: F32, scale: F64) -> Travel {
-  (sin, cos) = angles.sin_cos(heading)
-  distance = F64(if speed.is_nan() { 0.0 } else { speed }) * scale
+// This many F32s or i32s fill a cache line.
+const row_size = 16
 
-  // Without a heading the animal still covers ground, but the step can't say which way.
-  east = if heading.is_nan() { 0.0 } else { sin }
-  north = if heading.is_nan() { 0.0 } else { cos }
-  Travel { offset: vec2(F64(east) * distance, F64(north) * distance), distance }
+// Whether this is a whole block in which the animal covers no ground. An infinite scale makes even
+// a rest's distance NaN.
+inline fn is_rest(block: Steps) -> Bool {
+  if block.speed.size != block_size or block.speed[0] > 0.0 { return false }
+  var moving: u32 = 0
+  for i in 0..block_size { moving |= u32(block.speed[i] > 0.0) }
+  moving == 0 and block.scale.is_finite()
+}
+
+// The direction and the speed of each step in a block, with zeros for what isn't known. Without a
+// heading the animal still covers ground, but the step can't say which way.
+type Strides {
+  east: [F32; block_size] = [0.0; block_size],
+  north: [F32; block_size] = [0.0; block_size],
+  speed: [F32; block_size] = [0.0; block_size],
+}
+
+// This has a loop of its own, since one that also had F64s would get half as many lanes.
+inline fn Strides.load(edit self, block: Steps) {
+  require block.heading.size <= block_size
+
+  for i, heading in block.heading {
+    (sin, cos) = angles.sin_cos(heading)
+    @east[i] = if heading.is_nan() { 0.0 } else { sin }
+    @north[i] = if heading.is_nan() { 0.0 } else { cos }
+    @speed[i] = if block.speed[i].is_nan() { 0.0 } else { block.speed[i] }
+  }
+}
+
+// Steps are summed as F64s, since an F32 sum would lose whole map units within hours.
+inline fn Strides.travel(self, i: Size, scale: F64) -> Travel {
+  require i < block_size
+
+  distance = F64(@speed[i]) * scale
+  Travel { offset: vec2(F64(@east[i]) * distance, F64(@north[i]) * distance), distance }
 }
 
 pub simd fn total(steps: Steps) -> Travel {
@@ -41,10 +71,13 @@ pub simd fn total(steps: Steps) -> Travel {
 
   // Each position in a block has its own sums, so that no addition waits for the one before.
   var east = [0.0; block_size], north = [0.0; block_size], distance = [0.0; block_size]
+  var strides = Strides {}
   for at in 0..steps.heading.size by block_size {
     block = steps.between(at, min(at + block_size, steps.heading.size))
+    if is_rest(block) { continue }
+    strides.load(block)
     for i in 0..block.heading.size {
-      step = travel_of(block.heading[i], block.speed[i], steps.scale)
+      step = strides.travel(i, steps.scale)
       east[i] += step.offset.x
       north[i] += step.offset.y
       distance[i] += step.distance
@@ -70,38 +103,99 @@ pub simd fn walk(
 
   simd512.enable()
   var x = [0.0; block_size], y = [0.0; block_size], offset = vec2(0.0, 0.0)
+  var strides = Strides {}
+  at_rest = drift.at(0.0)
   for at in 0..east.size by block_size {
     end = min(at + block_size, east.size)
     block = steps.between(at, end)
-    for i in 0..end - at {
-      step = travel_of(block.heading[i], block.speed[i], steps.scale)
-      x[i] = step.offset.x + step.distance.mul_add(drift.per_distance.x, drift.per_step.x)
-      y[i] = step.offset.y + step.distance.mul_add(drift.per_distance.y, drift.per_step.y)
+
+    // The steps that follow these in memory are usually the next to be totalled.
+    next_leg = at + east.size
+    if is_rest(block)
+        and even_pace(offset.x, at_rest.x) is some(eastward)
+        and even_pace(offset.y, at_rest.y) is some(northward) {
+      for row in 0..block_size by row_size { steps.speed.prefetch(next_leg + row) }
+      store_rounded(
+        start.x,
+        edit east[at..at + block_size],
+        i => counting[i].mul_add(eastward, offset.x),
+      )
+      store_rounded(
+        start.y,
+        edit north[at..at + block_size],
+        i => counting[i].mul_add(northward, offset.y),
+      )
+      offset += vec2(eastward, northward) * F64(block_size)
+      continue
     }
 
-    // This running sum is the only part that has to go a sample at a time.
+    strides.load(block)
     for i in 0..end - at {
-      step = vec2(x[i], y[i])
-      (x[i], y[i]) = (offset.x, offset.y)
-      offset += step
+      step = strides.travel(i, steps.scale)
+      correction = drift.at(step.distance)
+      (x[i], y[i]) = (step.offset.x + correction.x, step.offset.y + correction.y)
     }
 
-    store_rounded(start.x, x[..end - at], edit east[at..end])
-    store_rounded(start.y, y[..end - at], edit north[at..end])
+    // This running sum is the only part that has to go a sample at a time, so it has time to spare
+    // for prefetches. In the last block it may add some leftovers, which nothing reads.
+    for row in 0..end - at by row_size {
+      east.prefetch(at + row)
+      north.prefetch(at + row)
+      steps.heading.prefetch(next_leg + row)
+      steps.speed.prefetch(next_leg + row)
+      for lane in 0..row_size {
+        i = row + lane
+        step = vec2(x[i], y[i])
+        (x[i], y[i]) = (offset.x, offset.y)
+        offset += step
+      }
+    }
+
+    store_rounded(start.x, edit east[at..end], i => x[i])
+    store_rounded(start.y, edit north[at..end], i => y[i])
   }
 }
 
-inline fn store_rounded(origin: F64, offsets: [F64], edit out: [i32]) {
-  require out.size == offsets.size
+inline fn Drift.at(self, distance: F64) -> Vec2<F64> {
+  vec2(
+    distance.mul_add(@per_distance.x, @per_step.x),
+    distance.mul_add(@per_distance.y, @per_step.y),
+  )
+}
 
-  var misfits: u64 = 0
-  for i, offset in offsets {
-    whole = (origin + offset).round_half_even()
+const counting: [F64; block_size] = count_up()
 
-    // A loop that could stop at a misfit wouldn't be vectorized, so this one only notes it.
-    out[i] = i32(whole.to_int_clamped(i32.min_value(), i32.max_value()))
-    misfits |= u64(F64(out[i]) != whole)
+fn count_up() -> [F64; block_size] {
+  var numbers = [0.0; block_size]
+  for i in 0..block_size { numbers[i] = F64(i) }
+  numbers
+}
+
+// Returns how much each of a block's additions of `step` really adds to `sum`, if that's sure to be
+// the same every time. Floats with one sign and exponent are evenly spaced, so among them each
+// addition rounds alike. The exception is a tie, which rounds to even, and that can only make the
+// first addition differ from the second.
+inline fn even_pace(sum: F64, step: F64) -> F64? {
+  next = sum + step
+  pace = next - sum
+  beyond = sum + pace * F64(block_size + 1)
+  is_evenly_spaced = sum.bits() >> 52 == beyond.bits() >> 52
+  if is_evenly_spaced and (next + step) - next == pace { pace } else { none }
+}
+
+// F64s near this are 1 apart, so adding it rounds a position to a whole number, with halves going
+// to even. If that fits an i32, it's then in the sum's low 32 bits, counted from i32's least value,
+// and the high 32 bits are still this number's.
+const rounder = 6_755_399_441_055_744.0 + 2_147_483_648.0
+
+inline fn store_rounded(origin: F64, edit out: [i32], offset_of: fn(Size) -> F64) {
+  // A loop that could stop at a misfit wouldn't be vectorized, so this one only notes it.
+  var changed: u64 = 0
+  for i in 0..out.size {
+    bits = ((origin + offset_of(i)) + rounder).bits()
+    out[i] = i32.wrap(bits) ^ i32.min_value()
+    changed |= bits ^ rounder.bits()
   }
 
-  if misfits != 0 { fail OffMap {} }
+  if changed >> 32 != 0 { fail OffMap {} }
 }
