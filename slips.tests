@@ -1,3 +1,5 @@
+import random
+import ./angles
 import ./settings { Settings }
 import ./world { Truth, track_of, usual }
 
@@ -53,4 +55,77 @@ test "a slip's ends are found to within a window" (before: u8, extra: u8, after:
   truths = walk(before) + walk(to - from, 50.0 + F64(angle)) + walk(after)
   [slip] = find_slips(track_of(truths)) else panic("there should be one slip")
   expect (slip.from - from).abs() < 5 and (slip.to - to).abs() < 5
+}
+
+// The plain version looks at every sample, and judges each window as it fills.
+fn plain_slips(track: Track, settings: SlipSettings) -> List<Slip> {
+  rate = track.settings.samples_per_second
+  moving = List
+    .filled_by(track.size(), i => i)
+    .filter(i => { track.speed[i] > 0.0 and not track.roll[i].is_nan() })
+
+  var stretches = List<Stretch>(), window = List<Int>(), was_askew = false
+  for n, sample in moving {
+    window.push(sample)
+    if F64(window.size) < settings.window_seconds * rate and n + 1 < moving.size { continue }
+    var sums = Stretch {
+      from: window[0],
+      to: sample + 1,
+      moving: window.size,
+      sines: 0.0,
+      cosines: 0.0,
+    }
+
+    for i in window.take() {
+      (sin, cos) = angles.sin_cos(track.roll[i])
+      (sums.sines, sums.cosines) = (sums.sines + F64(sin), sums.cosines + F64(cos))
+    }
+
+    is_askew = sums.cosines < settings.max_roll.to_radians().cos() * F64(sums.moving)
+    if is_askew and was_askew and stretches.pop() is some(earlier) { sums = earlier.through(sums) }
+    if is_askew { stretches.push(sums) }
+    was_askew = is_askew
+  }
+
+  stretches.filter(s => F64(s.moving) >= settings.min_seconds * rate).map(s => {
+    Slip { from: s.from, to: s.to, roll: s.sines.atan2(s.cosines).to_degrees() }
+  })
+}
+
+// Bouts of rest, of walking upright, askew or right at the usual limit, and of fidgeting.
+fn any_bouts(seed: u64, count: Size) -> Track {
+  var rng = random.new(seed), truths = List<Truth>()
+  for _ in 0..count {
+    roll = rng.choice([0.0, 0.0, 29.99, 30.0, -30.001, 70.0, 180.0]) else panic("no choices")
+    sway = rng.choice([0.0, 0.0, 5.0, 40.0]) else panic("no choices")
+    moving = rng.choice([0.0, 0.003, 0.5, 1.0, 1.0]) else panic("no choices")
+    for _ in 0..rng.below(2500) {
+      truths.push(Truth {
+        pitch: if rng.chance(0.01) { 90.0 } else { 0.0 },
+        roll: roll + sway * rng.normal(),
+        effort: if rng.chance(moving) { 0.25 } else if rng.chance(0.1) { F64.nan() } else { 0.0 },
+      })
+    }
+  }
+
+  track_of(truths)
+}
+
+fn compare_with_plain(track: Track) {
+  for window_seconds in [1e-300, 2.5, 125.0, 1024.0, 3000.0, F64.max_value()] {
+    for max_roll in [0.001, 30.0, 179.99] {
+      settings = SlipSettings { max_roll, window_seconds, min_seconds: 2.0 }
+      expect find_slips(track, settings) == plain_slips(track, settings)
+    }
+  }
+}
+
+test "the slips are exactly the plain version's" (seed: u64) {
+  compare_with_plain(any_bouts(seed, 4))
+}
+
+test "that holds when the search is shared among cores" {
+  track = any_bouts(1, 60)
+  expect track.size() > 60_000 and find_slips(track).size > 5
+  compare_with_plain(track)
 }
