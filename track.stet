@@ -64,21 +64,15 @@ fn grow(
   edit speed: List<F32>,
   count: Size,
 ) {
+  var columns = [pitch.take(), roll.take(), heading.take(), speed.take()]
   if count < min_shared_batch {
-    grow_column(edit pitch, count)
-    grow_column(edit roll, count)
-    grow_column(edit heading, count)
-    grow_column(edit speed, count)
+    for edit column in columns { grow_column(edit column, count) }
   } else {
-    _ = parallel.both_complete(
-      () => grow_both(edit pitch, edit roll, count),
-      () => grow_both(edit heading, edit speed, count),
-    )
+    columns.parallel_each((_, edit column) => grow_column(edit column, count))
   }
-}
 
-fn grow_both(edit a: List<F32>, edit b: List<F32>, count: Size) {
-  _ = parallel.both_complete(() => grow_column(edit a, count), () => grow_column(edit b, count))
+  (pitch, roll) = (columns[0].take(), columns[1].take())
+  (heading, speed) = (columns[2].take(), columns[3].take())
 }
 
 // The allocator leaves room after a list of 8 MB, so that it then grows without being copied. A
