@@ -65,7 +65,8 @@ const min_projection: F32 = 0.01
 
 // A row of F32s fills a cache line, and the widest vector.
 const row_size = 16
-const block_size = 4 * row_size
+const block_rows = 4
+const block_size = block_rows * row_size
 
 // How many samples ahead the loops ask for memory.
 const lookahead = 128
@@ -81,7 +82,7 @@ pub simd fn measure(
 ) {
   require pitch.size == readings.size(), roll.size == pitch.size
   require heading.size == pitch.size, speed.size == pitch.size
-  tested claim every i in 0..heading.size {
+  claim every i in 0..heading.size {
     heading[i].is_nan() or has_plausible_field(model, readings, i)
   }
 
@@ -93,33 +94,52 @@ pub simd fn measure(
   var x = [F32(0); block_size], y = [F32(0); block_size], z = [F32(0); block_size]
   var at: Size = 0
   while at + block_size <= pitch.size {
-    for row in 0..block_size by row_size {
-      prefetch(readings.gravity, at + row + lookahead)
-      pitch.prefetch(at + row + lookahead)
+    invariant every j in 0..at { is_allowed(heading[j], model, readings, j) }
+
+    for row in 0..block_rows {
+      invariant every j in 0..row * row_size {
+        is_up(vec3(x[j], y[j], z[j]), model, readings, at + j)
+      }
+
+      ahead = at + row * row_size + lookahead
+      prefetch(readings.gravity, ahead)
+      pitch.prefetch(ahead)
       for lane in 0..row_size {
-        k = row + lane
+        invariant every j in 0..row * row_size + lane {
+          is_up(vec3(x[j], y[j], z[j]), model, readings, at + j)
+        }
+
+        k = row * row_size + lane
         up = model.up(load(readings.gravity, at + k))
         (x[k], y[k], z[k]) = (up.x, up.y, up.z)
       }
     }
 
-    for row in 0..block_size by row_size {
-      prefetch(readings.field, at + row + lookahead)
-      roll.prefetch(at + row + lookahead)
+    for row in 0..block_rows {
+      ahead = at + row * row_size + lookahead
+      prefetch(readings.field, ahead)
+      roll.prefetch(ahead)
       for lane in 0..row_size {
-        k = row + lane
+        k = row * row_size + lane
         (pitch[at + k], roll[at + k]) = tilt(vec3(x[k], y[k], z[k]))
       }
     }
 
-    for row in 0..block_size by row_size {
-      prefetch(readings.movement, at + row + lookahead)
-      heading.prefetch(at + row + lookahead)
-      speed.prefetch(at + row + lookahead)
+    for row in 0..block_rows {
+      invariant every j in 0..at + row * row_size { is_allowed(heading[j], model, readings, j) }
+
+      ahead = at + row * row_size + lookahead
+      prefetch(readings.movement, ahead)
+      heading.prefetch(ahead)
+      speed.prefetch(ahead)
       for lane in 0..row_size {
-        k = row + lane
-        field = model.field(load(readings.field, at + k))
-        heading[at + k] = model.heading(vec3(x[k], y[k], z[k]), field)
+        invariant every j in 0..at + row * row_size + lane {
+          is_allowed(heading[j], model, readings, j)
+        }
+
+        k = row * row_size + lane
+        prove is_up(vec3(x[k], y[k], z[k]), model, readings, at + k)
+        heading[at + k] = model.heading_at(readings, at + k, vec3(x[k], y[k], z[k]))
         speed[at + k] = model.speed(load(readings.movement, at + k))
       }
     }
@@ -128,11 +148,30 @@ pub simd fn measure(
   }
 
   for i in at..pitch.size {
+    invariant every j in 0..i { is_allowed(heading[j], model, readings, j) }
+
     up = model.up(load(readings.gravity, i))
     (pitch[i], roll[i]) = tilt(up)
-    heading[i] = model.heading(up, model.field(load(readings.field, i)))
+    heading[i] = model.heading_at(readings, i, up)
     speed[i] = model.speed(load(readings.movement, i))
   }
+}
+
+inline fn Model.heading_at(self, readings: Readings, sample: Size, up: Vec3<F32>) -> F32 {
+  require sample < readings.size()
+  claim if is_up(up, self, readings, sample) { is_allowed(result, self, readings, sample) }
+
+  @heading(up, @field(load(readings.field, sample)))
+}
+
+spec fn is_up(up: Vec3<F32>, model: Model, readings: Readings, sample: Int) -> Bool {
+  opaque
+  0 <= sample < readings.size() and identical(up, model.up(load(readings.gravity, sample)))
+}
+
+spec fn is_allowed(heading: F32, model: Model, readings: Readings, sample: Int) -> Bool {
+  opaque
+  heading.is_nan() or has_plausible_field(model, readings, sample)
 }
 
 // The calibrated field has the Earth's strength, and its downward part fits the site's dip.

@@ -32,9 +32,9 @@ pub fn Track.size(self) -> Size { @pitch.size }
 
 // Measures the next batch of samples. The results don't depend on where the batches are cut.
 pub fn Track.add(edit self, readings: Readings) {
-  tested claim @size() == old @size() + readings.size()
-  tested claim identical(@heading[..old @size()], old @heading)
-  tested claim every i in 0..readings.size() {
+  claim @size() == old @size() + readings.size()
+  claim identical(@heading[..old @size()], old @heading)
+  claim every i in 0..readings.size() {
     @heading[old @size() + i].is_nan()
       or posture.has_plausible_field(Model.new(@settings), readings, i)
   }
@@ -64,6 +64,9 @@ fn grow(
   edit speed: List<F32>,
   count: Size,
 ) {
+  claim heading.size == old heading.size + count
+  claim identical(heading[..old heading.size], old heading)
+
   var columns = [pitch.take(), roll.take(), heading.take(), speed.take()]
   if count < min_shared_batch {
     for edit column in columns { grow_column(edit column, count) }
@@ -81,6 +84,9 @@ const long_column = 1 << 18
 const roomy_column = 1 << 21
 
 fn grow_column(edit column: List<F32>, count: Size) {
+  claim column.size == old column.size + count
+  claim identical(column[..old column.size], old column)
+
   if column.size > 0 and long_column < column.size + count < roomy_column {
     column.reserve_exact(roomy_column - column.size)
   }
@@ -98,6 +104,9 @@ fn measure_in_parts(
 ) {
   require pitch.size == readings.size(), roll.size == pitch.size
   require heading.size == pitch.size, speed.size == pitch.size
+  claim every i in 0..heading.size {
+    heading[i].is_nan() or posture.has_plausible_field(model, readings, i)
+  }
 
   count = readings.size()
   if count < min_shared_batch {
@@ -106,6 +115,10 @@ fn measure_in_parts(
   }
 
   parallel.each_index(count.ceil_div(part_size), part => {
+    invariant every i in 0..min(part * part_size, count) {
+      heading[i].is_nan() or posture.has_plausible_field(model, readings, i)
+    }
+
     posture.measure(
       model,
       readings.between(part * part_size, min((part + 1) * part_size, count)),
