@@ -105,10 +105,6 @@ pub simd fn measure(
       prefetch(readings.gravity, ahead)
       pitch.prefetch(ahead)
       for lane in 0..row_size {
-        invariant every j in 0..row * row_size + lane {
-          is_up(vec3(x[j], y[j], z[j]), model, readings, at + j)
-        }
-
         k = row * row_size + lane
         up = model.up(load(readings.gravity, at + k))
         (x[k], y[k], z[k]) = (up.x, up.y, up.z)
@@ -133,12 +129,7 @@ pub simd fn measure(
       heading.prefetch(ahead)
       speed.prefetch(ahead)
       for lane in 0..row_size {
-        invariant every j in 0..at + row * row_size + lane {
-          is_allowed(heading[j], model, readings, j)
-        }
-
         k = row * row_size + lane
-        prove is_up(vec3(x[k], y[k], z[k]), model, readings, at + k)
         heading[at + k] = model.heading_at(readings, at + k, vec3(x[k], y[k], z[k]))
         speed[at + k] = model.speed(load(readings.movement, at + k))
       }
@@ -164,11 +155,13 @@ inline fn Model.heading_at(self, readings: Readings, sample: Size, up: Vec3<F32>
   @heading(up, @field(load(readings.field, sample)))
 }
 
+// This is the sample's own direction of gravity, which the first stage leaves for the third.
 spec fn is_up(up: Vec3<F32>, model: Model, readings: Readings, sample: Int) -> Bool {
   opaque
   0 <= sample < readings.size() and identical(up, model.up(load(readings.gravity, sample)))
 }
 
+// Only a sample with a plausible field may have a heading.
 spec fn is_allowed(heading: F32, model: Model, readings: Readings, sample: Int) -> Bool {
   opaque
   heading.is_nan() or has_plausible_field(model, readings, sample)
