@@ -64,12 +64,17 @@ NOTES.md has the exact rules.
 - The accepted fixes are the best choice, compared with trying every choice.
 - Good readings are calibrated accurately, and one or two circles of them are refused.
 - Speeds, and finding slips.
+- The fast loops give exactly the angles, positions and slips that going a sample at a time does, however the work is divided.
 
 All of the test data is simulated. Indexes and sums that aren't proved are checked at run time.
 
 ## Speed
-    stet build test/long_recording.stet -o tmp/long && tmp/long 30
+    stet build test/study.stet -o tmp/study && tmp/study
 
-That runs 30 days at 10 Hz, which is 26 million samples. On one core with AVX-512, posture takes about 2.6 ns a sample, the path 2.5 and slips 2. Where the system is slow to supply fresh memory, the first two take about 10 each. A year took 7 seconds. A track keeps 16 bytes a sample and a path 8, and readings can be dropped once they're added.
+That takes six collars through the package, each with 30 days at 25 Hz (65 million samples) that are added an hour at a time. On four cores with AVX-512 they take about 1.4 s in all: posture is 2.4 ns a sample, the path 0.9 and slips 0.2. Much of that is the system supplying fresh memory, so it varies from run to run. On one core it's about 4 s, and AVX2 is nearly as fast as AVX-512. test/long_recording.stet runs a year at 10 Hz in 1.5 to 4 s.
+
+`add`, `sketch_path` and `find_slips` share large inputs among the cores, and give the same answers on any number of them. `STET_CORES` sets a limit. A batch of under 8,192 samples stays on one core, and so does each stretch between two fixes.
+
+A track keeps 16 bytes a sample and a path 8, and readings can be dropped once they're added.
 
 Screening 100,000 fixes takes about 0.1 s. If nearly all of them contradict each other, the time is quadratic, and 100,000 take 12 s.
