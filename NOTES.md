@@ -5,7 +5,7 @@ SPEC.md is a short brief, so these were decided without the owner.
 
 - **Which fixes are accepted?** The largest set that the animal could have travelled through at its top speed.
 - **What is an implausible field?** One whose calibrated strength is over 15% off, or whose dip is over 10° off if the caller gives the site's dip.
-- **How few directions are too few?** Readings that leave some direction over 38° from all of them.
+- **How few directions are too few?** Some direction has no readings within 38° of it, or no more on the sphere than off it. A reading is on the sphere if its calibrated strength is within three times `max_scatter` (so 9%) of the field's.
 - **What is the tolerance for angles?** 0.01°.
 - **What does "slipped around" mean?** Turned around the neck: rolled by over 30° through a minute of movement.
 
@@ -20,7 +20,7 @@ SPEC.md is a short brief, so these were decided without the owner.
 
 ## Other rules
 - Calibration fails with `:poor_fit` if the readings point every way but scatter by over 3% or are stretched by over 2 to 1. `FitLimits` changes both. A noisy collar that's held still gets this failure too.
-- Calibration drops no readings, so one large spike can get it refused.
+- Calibration drops no readings from its fit, so one large spike can get it refused. Junk among readings that do cover the sphere still pulls the fit, as far as `max_scatter` allows.
 - The 38° limit is tested at 2,000 directions, so a hole whose radius is up to 42° may pass.
 - A sample whose gravity is outside 0.25 to 4 g has no angles.
 - There's no roll within 0.57° of vertical, and no heading if cos(pitch) × cos(dip) is under 0.01.

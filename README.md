@@ -56,7 +56,7 @@ NOTES.md has the exact rules.
 - The path has a position for every sample, and passes exactly through every accepted fix.
 - Every accepted fix is one that you gave, and every fix that you gave is listed as accepted or rejected.
 - A sample has no heading if its calibrated field has the wrong strength or dip. Correcting the field and gravity readings, and turning your settings into those limits, are only tested.
-- A calibration is only returned if each of 2,000 directions around the sphere is within 38° of a calibrated reading. That's checked on every call, and the proof shows that the check can't be skipped.
+- A calibration is only returned if each of 2,000 directions around the sphere has readings within 38° of it, and most of those are on the sphere. That's checked on every call, and the proof shows that the check can't be skipped.
 
 ## What's only tested
 - Angles are within 0.01° of a plain F64 version (plain.tests), and match a simulated animal's. Within rounding of a limit, the two may disagree on whether there's an angle.

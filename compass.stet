@@ -40,26 +40,34 @@ pub CalibrationError is Shown {
 // Works out a calibration from compass readings, in any unit, that were taken while the collar was
 // turned every way.
 pub fn calibrate(field: Axes, limits: FitLimits = FitLimits {}) -> Calibration {
-  // No direction is far from all of the calibrated readings.
+  // In every direction, most of the calibrated readings are on the sphere.
   claim if succeeds {
     every target in probes {
-      any sample in 0..field.size() {
-        result.correct(field.at(sample)).normalize_or_zero().dot(target) >= min_closeness
-      }
+      is_covered(target, points_of(field).map(point => result.correct(point)), limits)
     }
   }
 
-  points = List.filled_by(field.size(), sample => field.at(sample))
+  points = points_of(field)
   if points.find_where(point => not point.is_finite()) is some(sample) {
     fail CalibrationError.not_finite(sample)
   }
 
   calibration = close_fit(points, limits) else fail reason_for_no_fit(points)
-  if not covers_sphere(points.map(point => calibration.correct(point))) {
+  if not covers_sphere(points.map(point => calibration.correct(point)), limits) {
     fail CalibrationError.too_few_directions
   }
 
   calibration
+}
+
+fn points_of(field: Axes) -> List<Vec3<F64>> {
+  List.filled_by(field.size(), sample => field.at(sample))
+}
+
+spec fn is_covered(target: Vec3<F64>, fields: [Vec3<F64>], limits: FitLimits) -> Bool {
+  opaque
+  near = fields.filter(field => is_near(field.normalize_or_zero(), target))
+  2 * near.count(field => is_on_sphere(field, limits)) > near.size
 }
 
 fn close_fit(points: [Vec3<F64>], limits: FitLimits) -> Calibration? {
@@ -81,7 +89,8 @@ fn close_fit(points: [Vec3<F64>], limits: FitLimits) -> Calibration? {
 // Without a fit, the readings' mean is the best guess at their center.
 fn reason_for_no_fit(points: [Vec3<F64>]) -> CalibrationError {
   middle = ellipsoid.mean(points)
-  if covers_sphere(points.map(point => point - middle)) { :poor_fit } else { :too_few_directions }
+  directions = directions_of(points.map(point => point - middle))
+  if outnumber_everywhere(directions, []) { :poor_fit } else { :too_few_directions }
 }
 
 // Readings that two different ellipsoids pass through, such as any two circles, always leave some
@@ -102,7 +111,73 @@ fn probe(number: Int) -> Vec3<F64> {
   vec3(radius * angle.cos(), radius * angle.sin(), z)
 }
 
-fn covers_sphere(fields: [Vec3<F64>]) -> Bool {
-  directions = fields.map(field => field.normalize_or_zero())
-  probes.all(target => directions.any(direction => direction.dot(target) >= min_closeness))
+// Among enough good readings, junk hardly adds to the scatter, and some of it lands on the sphere
+// by chance. So a direction only counts if most of the readings near it are on the sphere.
+fn covers_sphere(fields: [Vec3<F64>], limits: FitLimits) -> Bool {
+  claim result == every target in probes { is_covered(target, fields, limits) }
+
+  good = fields.filter(field => is_on_sphere(field, limits))
+  stray = fields.filter(field => not is_on_sphere(field, limits))
+  prove every target in probes {
+    is_covered(target, fields, limits)
+      == outnumber(directions_of(good), directions_of(stray), target)
+  } by {
+    counts_agree(target, fields, limits)
+  }
+
+  outnumber_everywhere(directions_of(good), directions_of(stray))
+}
+
+fn directions_of(fields: [Vec3<F64>]) -> List<Vec3<F64>> {
+  fields.map(field => field.normalize_or_zero())
+}
+
+// Noise that's within `max_scatter` seldom goes three times as far.
+fn is_on_sphere(field: Vec3<F64>, limits: FitLimits) -> Bool {
+  (field.length() - 1.0).abs() <= 3.0 * limits.max_scatter
+}
+
+fn outnumber_everywhere(good: [Vec3<F64>], stray: [Vec3<F64>]) -> Bool {
+  claim result == every target in probes { outnumber(good, stray, target) }
+
+  probes.all(target => {
+    has_more_near(good, target, stray.count(direction => is_near(direction, target)))
+  })
+}
+
+// There are far more good readings than stray ones, so this stops as soon as it has enough.
+fn has_more_near(directions: [Vec3<F64>], target: Vec3<F64>, than: Size) -> Bool {
+  claim result == (directions.count(direction => is_near(direction, target)) > than)
+
+  var found = 0
+  for direction in directions {
+    if not is_near(direction, target) { continue }
+    found += 1
+    if found > than { return true }
+  }
+
+  false
+}
+
+fn is_near(direction: Vec3<F64>, target: Vec3<F64>) -> Bool {
+  direction.dot(target) >= min_closeness
+}
+
+spec fn outnumber(good: [Vec3<F64>], stray: [Vec3<F64>], target: Vec3<F64>) -> Bool {
+  good.count(direction => is_near(direction, target))
+    > stray.count(direction => is_near(direction, target))
+}
+
+proof fn counts_agree(target: Vec3<F64>, fields: [Vec3<F64>], limits: FitLimits) {
+  spec near = fields.filter(field => is_near(field.normalize_or_zero(), target))
+  claim fields
+      .filter(field => is_on_sphere(field, limits))
+      .map(field => field.normalize_or_zero())
+      .count(direction => is_near(direction, target))
+    == near.count(field => is_on_sphere(field, limits))
+  claim fields
+      .filter(field => not is_on_sphere(field, limits))
+      .map(field => field.normalize_or_zero())
+      .count(direction => is_near(direction, target))
+    == near.size - near.count(field => is_on_sphere(field, limits))
 }

@@ -73,6 +73,41 @@ test "one or two turns are refused" (seed: u32) {
   expect calibrate_from(edit rng, directions, each(0.0, 0.01)) fails :too_few_directions
 }
 
+// Readings in any direction, whose strengths are up to `spread` from the field's.
+fn junk(edit rng: Rng, count: Size, spread: F64) -> List<Vec3<F64>> {
+  anywhere(edit rng, count).map(d => d * (1.0 + spread * (2.0 * rng.float() - 1.0)))
+}
+
+// A level collar that's turned around and around, where the dip is 65°.
+fn level_turns(count: Size) -> List<Vec3<F64>> {
+  turn = circle(vec3(0.0, 0.0, -1.0), 25.0)
+  List.filled_by(count, i => turn[i % turn.size])
+}
+
+test "junk doesn't make up for the directions that a level turn misses" {
+  // With the most junk, the few readings that land on the sphere by chance cover it by themselves.
+  (good, bad) = each((20_000, 60), (20_000, 180), (70_000, 600))
+  var rng = random.new(each(0..8))
+  directions = level_turns(good) + junk(edit rng, bad, 0.5)
+  expect calibrate_from(edit rng, directions, 0.005) fails :too_few_directions
+}
+
+test "junk doesn't fill a hole" (seed: u32) {
+  var rng = random.new(seed)
+  hole = any_axes(edit rng).x
+  rest = anywhere(edit rng, 2000).filter(d => d.dot(hole) < 50.0.to_radians().cos())
+  strength = each(0.8, 1.2)
+  filling = circle(hole, 20.0).chunks(20).map(arc => arc[0] * strength)
+  expect calibrate_from(edit rng, rest + filling, 0.0) fails :too_few_directions
+}
+
+test "a little junk doesn't spoil readings that cover the sphere" (seed: u32) {
+  var rng = random.new(seed)
+  directions = anywhere(edit rng, 2000) + junk(edit rng, 10, 0.5)
+  calibration = calibrate_from(edit rng, directions, 0.005)
+  expect worst_error(edit rng, calibration) < 0.02
+}
+
 test "a hole is refused if it's wide, however well the rest fits" (seed: u32) {
   var rng = random.new(seed)
   hole = any_axes(edit rng).x
