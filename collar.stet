@@ -14,6 +14,7 @@ import ./fixes
 import ./mounting
 import ./path
 import ./readings
+import ./rules/coverage
 import ./settings
 import ./slips
 import ./track
@@ -55,6 +56,14 @@ pub type RollLimit = slips.RollLimit
 // turned every way. It's refused if they cover too few directions.
 pub fn calibrate(field: Axes, limits: FitLimits = FitLimits {}) -> Calibration
     fails CalibrationError {
+  // The calibrated readings are close to the sphere, and cover it.
+  claim if succeeds {
+    coverage.is_supported(result, coverage.points(field), limits)
+  }
+
+  // Finite readings aren't refused if their fit is like that. The fit itself is only tested.
+  claim if compass.is_acceptable(coverage.points(field), limits) { succeeds }
+
   compass.calibrate(field, limits)
 }
 

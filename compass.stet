@@ -1,11 +1,14 @@
 // Calibrates the compass. As a collar turns, the Earth's field traces a sphere in its readings, and
 // the metal in the collar shifts that sphere (hard iron) and stretches it (soft iron).
 
+part proofs/compass
+
 import math { pi }
 import vectors { Vec3, vec3 }
 import extra/space { Mat3 }
 import ./ellipsoid
 import ./readings { Axes }
+import ./rules/coverage
 
 // The fields are public so that a calibration can be stored, or come from the collar's maker.
 pub data Calibration { offset: Vec3<F64>, matrix: Mat3<F64> }
@@ -40,41 +43,54 @@ pub CalibrationError is Shown {
 // Works out a calibration from compass readings, in any unit, that were taken while the collar was
 // turned every way.
 pub fn calibrate(field: Axes, limits: FitLimits = FitLimits {}) -> Calibration {
-  // In every direction, most of the calibrated readings are on the sphere.
-  claim if succeeds {
-    every target in probes {
-      is_covered(target, points_of(field).map(point => result.correct(point)), limits)
-    }
-  }
+  spec readings = coverage.points(field)
+  claim if succeeds { coverage.is_supported(result, readings, limits) }
+  claim if is_acceptable(readings, limits) { succeeds }
 
-  points = points_of(field)
+  points = List.filled_by(field.size(), sample => field.at(sample))
+  prove identical(points, readings)
   if points.find_where(point => not point.is_finite()) is some(sample) {
     fail CalibrationError.not_finite(sample)
   }
 
   calibration = close_fit(points, limits) else fail reason_for_no_fit(points)
-  if not covers_sphere(points.map(point => calibration.correct(point)), limits) {
-    fail CalibrationError.too_few_directions
-  }
+  fields = points.map(point => calibration.correct(point))
+  prove identical(fields, coverage.calibrated(points, calibration))
+  if not covers_sphere(fields, limits) { fail CalibrationError.too_few_directions }
 
   calibration
 }
 
-fn points_of(field: Axes) -> List<Vec3<F64>> {
-  List.filled_by(field.size(), sample => field.at(sample))
-}
-
-spec fn is_covered(target: Vec3<F64>, fields: [Vec3<F64>], limits: FitLimits) -> Bool {
-  opaque
-  near = fields.filter(field => is_near(field.normalize_or_zero(), target))
-  2 * near.count(field => is_on_sphere(field, limits)) > near.size
+// Unlike those in rules/, this calls real code, since nothing is proved about the fit itself.
+pub spec fn is_acceptable(readings: [Vec3<F64>], limits: FitLimits) -> Bool {
+  (every reading in readings { reading.is_finite() })
+    and ellipsoid.fit(readings) is some(fitted)
+    and fitted.stretch <= limits.max_stretch
+    and coverage.is_supported(
+      Calibration { offset: fitted.center, matrix: fitted.to_sphere },
+      readings,
+      limits,
+    )
 }
 
 fn close_fit(points: [Vec3<F64>], limits: FitLimits) -> Calibration? {
+  claim if result is some(found) {
+    coverage.scatter(coverage.calibrated(points, found)) <= limits.max_scatter
+  }
+
+  claim if is_acceptable(points, limits) {
+    result is some(found) and coverage.is_supported(found, points, limits)
+  }
+
   fitted = try ellipsoid.fit(points)
   calibration = Calibration { offset: fitted.center, matrix: fitted.to_sphere }
   var squares = 0.0
-  for point in points {
+  for at, point in points {
+    invariant identical(
+      squares,
+      coverage.squared_misses(coverage.calibrated(points, calibration)[..at]),
+    )
+
     squares += (calibration.correct(point).length() - 1.0).powi(2)
   }
 
@@ -114,17 +130,18 @@ fn probe(number: Int) -> Vec3<F64> {
 // Among enough good readings, junk hardly adds to the scatter, and some of it lands on the sphere
 // by chance. So a direction only counts if most of the readings near it are on the sphere.
 fn covers_sphere(fields: [Vec3<F64>], limits: FitLimits) -> Bool {
-  claim result == every target in probes { is_covered(target, fields, limits) }
+  claim result == coverage.covers_sphere(fields, limits.max_scatter)
 
   good = fields.filter(field => is_on_sphere(field, limits))
   stray = fields.filter(field => not is_on_sphere(field, limits))
   prove every target in probes {
-    is_covered(target, fields, limits)
+    coverage.is_covered(target, fields, limits.max_scatter)
       == outnumber(directions_of(good), directions_of(stray), target)
   } by {
     counts_agree(target, fields, limits)
   }
 
+  prove identical(probes, coverage.spiral)
   outnumber_everywhere(directions_of(good), directions_of(stray))
 }
 
@@ -161,23 +178,4 @@ fn has_more_near(directions: [Vec3<F64>], target: Vec3<F64>, than: Size) -> Bool
 
 fn is_near(direction: Vec3<F64>, target: Vec3<F64>) -> Bool {
   direction.dot(target) >= min_closeness
-}
-
-spec fn outnumber(good: [Vec3<F64>], stray: [Vec3<F64>], target: Vec3<F64>) -> Bool {
-  good.count(direction => is_near(direction, target))
-    > stray.count(direction => is_near(direction, target))
-}
-
-proof fn counts_agree(target: Vec3<F64>, fields: [Vec3<F64>], limits: FitLimits) {
-  spec near = fields.filter(field => is_near(field.normalize_or_zero(), target))
-  claim fields
-      .filter(field => is_on_sphere(field, limits))
-      .map(field => field.normalize_or_zero())
-      .count(direction => is_near(direction, target))
-    == near.count(field => is_on_sphere(field, limits))
-  claim fields
-      .filter(field => not is_on_sphere(field, limits))
-      .map(field => field.normalize_or_zero())
-      .count(direction => is_near(direction, target))
-    == near.size - near.count(field => is_on_sphere(field, limits))
 }
