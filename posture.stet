@@ -82,9 +82,8 @@ pub simd fn measure(
 ) {
   require pitch.size == readings.size(), roll.size == pitch.size
   require heading.size == pitch.size, speed.size == pitch.size
-  claim every i in 0..heading.size {
-    heading[i].is_nan() or has_plausible_field(model, readings, i)
-  }
+  claim every i in 0..pitch.size { is_tilt(pitch[i], roll[i], model, readings, i) }
+  claim every i in 0..pitch.size { is_motion(heading[i], speed[i], model, readings, i) }
 
   simd512.enable()
 
@@ -94,7 +93,8 @@ pub simd fn measure(
   var x = [F32(0); block_size], y = [F32(0); block_size], z = [F32(0); block_size]
   var at: Size = 0
   while at + block_size <= pitch.size {
-    invariant every j in 0..at { is_allowed(heading[j], model, readings, j) }
+    invariant every j in 0..at { is_tilt(pitch[j], roll[j], model, readings, j) }
+    invariant every j in 0..at { is_motion(heading[j], speed[j], model, readings, j) }
 
     for row in 0..block_rows {
       invariant every j in 0..row * row_size {
@@ -112,6 +112,8 @@ pub simd fn measure(
     }
 
     for row in 0..block_rows {
+      invariant every j in 0..at + row * row_size { is_tilt(pitch[j], roll[j], model, readings, j) }
+
       ahead = at + row * row_size + lookahead
       prefetch(readings.field, ahead)
       roll.prefetch(ahead)
@@ -122,7 +124,9 @@ pub simd fn measure(
     }
 
     for row in 0..block_rows {
-      invariant every j in 0..at + row * row_size { is_allowed(heading[j], model, readings, j) }
+      invariant every j in 0..at + row * row_size {
+        is_motion(heading[j], speed[j], model, readings, j)
+      }
 
       ahead = at + row * row_size + lookahead
       prefetch(readings.movement, ahead)
@@ -139,7 +143,8 @@ pub simd fn measure(
   }
 
   for i in at..pitch.size {
-    invariant every j in 0..i { is_allowed(heading[j], model, readings, j) }
+    invariant every j in 0..i { is_tilt(pitch[j], roll[j], model, readings, j) }
+    invariant every j in 0..i { is_motion(heading[j], speed[j], model, readings, j) }
 
     up = model.up(load(readings.gravity, i))
     (pitch[i], roll[i]) = tilt(up)
@@ -150,7 +155,6 @@ pub simd fn measure(
 
 inline fn Model.heading_at(self, readings: Readings, sample: Size, up: Vec3<F32>) -> F32 {
   require sample < readings.size()
-  claim if is_up(up, self, readings, sample) { is_allowed(result, self, readings, sample) }
 
   @heading(up, @field(load(readings.field, sample)))
 }
@@ -161,10 +165,26 @@ spec fn is_up(up: Vec3<F32>, model: Model, readings: Readings, sample: Int) -> B
   0 <= sample < readings.size() and identical(up, model.up(load(readings.gravity, sample)))
 }
 
-// Only a sample with a plausible field may have a heading.
-spec fn is_allowed(heading: F32, model: Model, readings: Readings, sample: Int) -> Bool {
+// These are the pitch and the roll that the sample has when it's measured by itself.
+pub spec fn is_tilt(pitch: F32, roll: F32, model: Model, readings: Readings, sample: Int) -> Bool {
   opaque
-  heading.is_nan() or has_plausible_field(model, readings, sample)
+  0 <= sample < readings.gravity.x.size
+    and identical((pitch, roll), tilt(model.up(load(readings.gravity, sample))))
+}
+
+// These are the heading and the speed that the sample has when it's measured by itself.
+pub spec fn is_motion(
+  heading: F32,
+  speed: F32,
+  model: Model,
+  readings: Readings,
+  sample: Int,
+) -> Bool {
+  opaque
+  if not (0 <= sample < readings.gravity.x.size) { return false }
+  up = model.up(load(readings.gravity, sample))
+  identical(heading, model.heading(up, model.field(load(readings.field, sample))))
+    and identical(speed, model.speed(load(readings.movement, sample)))
 }
 
 // The calibrated field has the Earth's strength, and its downward part fits the site's dip.

@@ -26,17 +26,39 @@ pub type Track {
 // One sample of a Track.
 pub data Posture { pitch: F32?, roll: F32?, heading: F32?, speed: F32? }
 
-pub fn Track.new(settings: Settings) -> Track { Track { settings } }
+pub fn Track.new(settings: Settings) -> Track {
+  claim identical(result.settings, settings) and result.pitch.size == 0
 
-pub fn Track.size(self) -> Size { @pitch.size }
+  Track { settings }
+}
+
+pub fn Track.size(self) -> Size {
+  claim result == @pitch.size
+
+  @pitch.size
+}
 
 // Measures the next batch of samples. The results don't depend on where the batches are cut.
 pub fn Track.add(edit self, readings: Readings) {
-  claim @size() == old @size() + readings.size()
-  claim identical(@heading[..old @size()], old @heading)
-  claim every i in 0..readings.size() {
-    @heading[old @size() + i].is_nan()
-      or posture.has_plausible_field(Model.new(@settings), readings, i)
+  spec before = old @pitch.size
+  spec count = readings.gravity.x.size
+
+  // Each reading adds a sample, and nothing else changes.
+  claim @pitch.size == before + count and identical(@settings, old @settings)
+  claim identical(@pitch[..before], old @pitch) and identical(@roll[..before], old @roll)
+  claim identical(@heading[..before], old @heading) and identical(@speed[..before], old @speed)
+
+  // A sample's values come from its own readings alone, however the work is divided.
+  claim every i in 0..count {
+    posture.is_tilt(@pitch[before + i], @roll[before + i], Model.new(@settings), readings, i)
+  }
+
+  claim every i in 0..count {
+    posture.is_motion(@heading[before + i], @speed[before + i], Model.new(@settings), readings, i)
+  }
+
+  claim every i in 0..count {
+    @heading[before + i].is_nan() or posture.has_plausible_field(Model.new(@settings), readings, i)
   }
 
   start = @pitch.size
@@ -64,8 +86,8 @@ fn grow(
   edit speed: List<F32>,
   count: Size,
 ) {
-  claim heading.size == old heading.size + count
-  claim identical(heading[..old heading.size], old heading)
+  claim has_grown(pitch, old pitch, count), has_grown(roll, old roll, count)
+  claim has_grown(heading, old heading, count), has_grown(speed, old speed, count)
 
   var columns = [pitch.take(), roll.take(), heading.take(), speed.take()]
   if count < min_shared_batch {
@@ -78,14 +100,17 @@ fn grow(
   (heading, speed) = (columns[2].take(), columns[3].take())
 }
 
+spec fn has_grown(column: [F32], before: [F32], count: Size) -> Bool {
+  column.size == before.size + count and identical(column[..before.size], before)
+}
+
 // The allocator leaves room after a list of 8 MB, so that it then grows without being copied. A
 // column that keeps growing skips to that size. Memory isn't taken up until it's written.
 const long_column = 1 << 18
 const roomy_column = 1 << 21
 
 fn grow_column(edit column: List<F32>, count: Size) {
-  claim column.size == old column.size + count
-  claim identical(column[..old column.size], old column)
+  claim has_grown(column, old column, count)
 
   if column.size > 0 and long_column < column.size + count < roomy_column {
     column.reserve_exact(roomy_column - column.size)
@@ -104,9 +129,8 @@ fn measure_in_parts(
 ) {
   require pitch.size == readings.size(), roll.size == pitch.size
   require heading.size == pitch.size, speed.size == pitch.size
-  claim every i in 0..heading.size {
-    heading[i].is_nan() or posture.has_plausible_field(model, readings, i)
-  }
+  claim every i in 0..pitch.size { posture.is_tilt(pitch[i], roll[i], model, readings, i) }
+  claim every i in 0..pitch.size { posture.is_motion(heading[i], speed[i], model, readings, i) }
 
   count = readings.size()
   if count < min_shared_batch {
@@ -116,7 +140,11 @@ fn measure_in_parts(
 
   parallel.each_index(count.ceil_div(part_size), part => {
     invariant every i in 0..min(part * part_size, count) {
-      heading[i].is_nan() or posture.has_plausible_field(model, readings, i)
+      posture.is_tilt(pitch[i], roll[i], model, readings, i)
+    }
+
+    invariant every i in 0..min(part * part_size, count) {
+      posture.is_motion(heading[i], speed[i], model, readings, i)
     }
 
     posture.measure(
@@ -132,12 +160,21 @@ fn measure_in_parts(
 
 pub fn Track.at(self, sample: Size) -> Posture {
   require sample < @size()
+  claim shows(result.pitch, @pitch[sample]), shows(result.roll, @roll[sample])
+  claim shows(result.heading, @heading[sample]), shows(result.speed, @speed[sample])
 
   Posture {
     pitch: known(@pitch[sample]),
     roll: known(@roll[sample]),
     heading: known(@heading[sample]),
     speed: known(@speed[sample]),
+  }
+}
+
+spec fn shows(shown: F32?, held: F32) -> Bool {
+  match shown {
+    some(value) => not held.is_nan() and identical(value, held)
+    none => held.is_nan()
   }
 }
 
