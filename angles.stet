@@ -5,11 +5,18 @@
 // Returns the angle from the x axis to the point (x, y), from -180 to 180, to within 0.0001°. The
 // origin has no angle, and gives NaN.
 pub inline fn atan2(y: F32, x: F32) -> F32 {
+  spec has_angle = x.is_finite() and y.is_finite() and (x != 0.0 or y != 0.0)
+  claim if has_angle { result.abs() <= 180.0 }
+  claim result.is_nan() or result.abs() <= 180.0
+
   is_steep = y.abs() > x.abs()
   shorter = if is_steep { x.abs() } else { y.abs() }
   longer = if is_steep { y.abs() } else { x.abs() }
   slope = shorter / longer
+  prove if has_angle { 0.0 <= slope <= 1.001 }
+  prove slope.is_nan() or 0.0 <= slope <= 1.001
   in_octant = slope * polynomial(slope * slope, atan_terms)
+  prove if 0.0 <= slope <= 1.001 { 0.0 <= in_octant <= 90.0 }
   in_quadrant = if is_steep { 90.0 - in_octant } else { in_octant }
   in_half = if x < 0.0 { 180.0 - in_quadrant } else { in_quadrant }
   if y < 0.0 { -in_half } else { in_half }
@@ -27,6 +34,8 @@ pub inline fn sin_cos(degrees: F32) -> (F32, F32) {
 
 // Turns an angle from -360 to 360 into a compass bearing, which is at least 0 and under 360.
 pub inline fn bearing(degrees: F32) -> F32 {
+  claim if degrees >= -360.0 { 0.0 <= result < 360.0 }
+
   positive = if degrees < 0.0 { degrees + 360.0 } else { degrees }
 
   // Adding 360 to a tiny negative angle rounds up to 360.

@@ -1,11 +1,14 @@
 // The vector loop that turns readings into tilt, heading and speed.
 
+part proofs/posture
+
 import vectors { Vec3, vec3 }
 import cpu/simd512
 import extra/space { Mat3 }
 import ./angles
 import ./mounting
 import ./readings { Axes, Readings }
+import ./rules/field as field_rules
 import ./settings { Settings }
 
 // The settings in the form that the loop uses. The mounting is folded into the compass's matrix,
@@ -187,15 +190,6 @@ pub spec fn is_motion(
     and identical(speed, model.speed(load(readings.movement, sample)))
 }
 
-// The calibrated field has the Earth's strength, and its downward part fits the site's dip.
-pub spec fn has_plausible_field(model: Model, readings: Readings, sample: Int) -> Bool {
-  if not (0 <= sample < readings.size()) { return false }
-  field = model.field(load(readings.field, sample))
-  downward = -field.dot(model.up(load(readings.gravity, sample)))
-  (field.length() - 1.0).abs() <= model.strength_tolerance
-    and model.min_dip_sine * field.length() <= downward <= model.max_dip_sine * field.length()
-}
-
 inline fn load(axes: Axes, sample: Size) -> Vec3<F32> {
   require sample < axes.x.size
 
@@ -234,10 +228,22 @@ inline fn Model.is_plausible(self, up: Vec3<F32>, field: Vec3<F32>) -> Bool {
 }
 
 inline fn Model.heading(self, up: Vec3<F32>, field: Vec3<F32>) -> F32 {
+  claim if not @is_plausible(up, field) { result.is_nan() }
+  claim if -180.0 <= @declination <= 180.0 { result.is_nan() or 0.0 <= result < 360.0 }
+  claim if -180.0 <= @declination <= 180.0
+      and @is_plausible(up, field)
+      and field_rules.has_bearing(up, field) {
+    not result.is_nan()
+  }
+
   east = field.cross(up)
   north = up.cross(east)
   projection_squared = east.x * east.x + north.x * north.x
   is_defined = projection_squared >= min_projection * min_projection * field.length_squared()
+  prove if 0.0 < projection_squared < F32.infinity() {
+    east.x.is_finite() and north.x.is_finite() and (east.x != 0.0 or north.x != 0.0)
+  }
+
   heading = angles.bearing(angles.atan2(east.x, north.x) + @declination)
   if @is_plausible(up, field) & is_defined { heading } else { F32.nan() }
 }

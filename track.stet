@@ -3,6 +3,7 @@
 import parallel
 import ./posture { Model }
 import ./readings { Readings }
+import ./rules/field
 import ./settings { Settings }
 
 // Sample i was taken i / samples_per_second seconds after the first. A column has NaN where a
@@ -57,8 +58,9 @@ pub fn Track.add(edit self, readings: Readings) {
     posture.is_motion(@heading[before + i], @speed[before + i], Model.new(@settings), readings, i)
   }
 
-  claim every i in 0..count {
-    @heading[before + i].is_nan() or posture.has_plausible_field(Model.new(@settings), readings, i)
+  // A sample has no heading if its field is implausible, and otherwise has one wherever it can.
+  claim every i in 0..count { field.suits(@heading[before + i], @settings, readings, i) } by {
+    posture.heading_follows_rules(@heading[before + i], @speed[before + i], @settings, readings, i)
   }
 
   start = @pitch.size
