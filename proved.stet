@@ -1,7 +1,56 @@
 // Claims that take more than one call of the package, or that are about a particular input.
 
 import vectors { vec3 }
-import ./collar { Axes }
+import ./collar { Axes, Fix, MapSettings, Readings, Settings, Track }
+import ./rules/field as field_rules
+
+// Swapping any implausible fields for other implausible ones changes nothing in the track, and so
+// nothing in the path, whatever came before them.
+pub fn implausible_fields_never_steer(
+  earlier: Track,
+  readings: Readings,
+  swapped: Axes,
+  fixes: [Fix],
+  map: MapSettings,
+) -> ProofOnly<Bool> {
+  require swapped.x.size == readings.field.x.size
+  claim if differ_only_where_implausible(earlier.settings, readings, Readings {
+    ..readings,
+    field: swapped,
+  }) {
+    result
+  }
+
+  other_readings = Readings { ..readings, field: swapped }
+  var one = copy earlier, other = copy earlier
+  one.add(readings)
+  other.add(other_readings)
+  spec before = earlier.pitch.size
+  spec is_fair = differ_only_where_implausible(earlier.settings, readings, other_readings)
+  prove if is_fair {
+    every i in 0..swapped.x.size {
+      identical(one.pitch[before + i], other.pitch[before + i])
+        and identical(one.roll[before + i], other.roll[before + i])
+        and identical(one.heading[before + i], other.heading[before + i])
+        and identical(one.speed[before + i], other.speed[before + i])
+    }
+  }
+
+  prove if is_fair { identical(one, other) }
+  (path, other_path) = (path_of(one, fixes, map), path_of(other, fixes, map))
+  proof_only(identical(one, other) and identical(path, other_path))
+}
+
+fn path_of(track: Track, fixes: [Fix], map: MapSettings) -> collar.Path? {
+  collar.sketch_path(track, fixes, map) catch _ { none }
+}
+
+spec fn differ_only_where_implausible(settings: Settings, a: Readings, b: Readings) -> Bool {
+  every i in 0..a.field.x.size {
+    identical(field_rules.reading(a.field, i), field_rules.reading(b.field, i))
+      or not (field_rules.is_plausible(settings, a, i) or field_rules.is_plausible(settings, b, i))
+  }
+}
 
 // The claims on `calibrate` would let its fit find nothing, ever. So the build tries it on full
 // turns about three axes, with a compass that's shifted and stretched.
