@@ -15,6 +15,7 @@ import ./mounting
 import ./path
 import ./readings
 import ./rules/coverage
+import ./rules/route
 import ./settings
 import ./slips
 import ./track
@@ -71,6 +72,19 @@ pub fn calibrate(field: Axes, limits: FitLimits = FitLimits {}) -> Calibration
 // may be in any order.
 pub fn sketch_path(measured: Track, given: [Fix], map: MapSettings = MapSettings {}) -> Path
     fails PathError {
+  spec count = measured.pitch.size
+  spec reach = route.reach(measured.settings, map)
+
+  // There's a position for each sample. Path's own claim puts the accepted fixes among them.
+  claim if succeeds { result.east.size == count and result.north.size == count }
+
+  // The animal could have visited the accepted fixes in turn, and no larger set of those given.
+  claim if succeeds { route.is_route(result.accepted, given, count, reach) }
+  claim if succeeds { route.is_longest(result.accepted, given, count, reach) }
+
+  // One fix within the recording is enough.
+  claim (fails :no_fix) == not given.any(fix => 0 <= fix.sample < count)
+
   path.sketch(measured, given, map)
 }
 

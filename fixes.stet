@@ -1,5 +1,9 @@
 // Decides which position fixes to believe.
 
+part proofs/fixes
+
+import ./rules/route as rules
+
 // A position in whole map units, and the sample at which it was taken.
 pub data Fix { sample: Int, east: i32, north: i32 }
 
@@ -19,7 +23,8 @@ pub data Reach { per_sample: F64, slack: F64 }
 // Accepts as many fixes as the animal could have visited in turn. Testing each one against the last
 // would be simpler, but a wild first fix would then cost all the good ones after it.
 pub fn screen(fixes: [Fix], sample_count: Size, reach: Reach) -> Screened {
-  claim every fix in result.accepted { fixes.has(fix) }
+  claim rules.is_route(result.accepted, fixes, sample_count, reach)
+  claim rules.is_longest(result.accepted, fixes, sample_count, reach)
   claim every fix in fixes { is_reported(fix, result.accepted, result.rejected) }
 
   in_order = fixes.sorted_by(fix => fix.sample)
@@ -41,17 +46,37 @@ fn Route.beats(self, other: Route) -> Bool {
 }
 
 fn longest_route(fixes: [Fix], reach: Reach) -> List<Fix> {
-  claim every fix in result { fixes.has(fix) }
+  proved require is_in_order(fixes)
+  claim rules.can_visit(result, reach) and every fix in result { fixes.has(fix) }
+  claim every other: List<Fix> {
+    if rules.can_visit(other, reach) and (every fix in other { fixes.has(fix) }) {
+      other.size <= result.size
+    }
+  }
 
   var routes = List<Route>(), best_so_far = List<Size>()
   for at, fix in fixes {
+    invariant routes.size == at and best_so_far.size == at
+    invariant every i in 0..at { is_best_to(routes[i], i, routes, fixes, reach) }
+    invariant every i in 0..at { has_most_stops(best_so_far[i], i, routes) }
+
     var route = Route { stops: 1, length: 0.0, previous: none }
-    for from in reverse 0..fixes.partition_point(other => other.sample < fix.sample) {
+    earlier = fixes.partition_point(other => other.sample < fix.sample)
+    prove earlier <= at
+    for from in reverse 0..earlier {
+      invariant is_linked(route, at, routes, fixes, reach)
+      invariant every j in from..at {
+        if rules.can_follow(fixes[j], fix, reach) { routes[j].stops < route.stops }
+      }
+
       // Nothing this early can do as well, which usually ends the search after one fix.
       if routes[best_so_far[from]].stops + 1 < route.stops { break }
 
       hop = distance(fixes[from], fix)
-      if hop > reach.per_sample * F64(fix.sample - fixes[from].sample) + reach.slack { continue }
+      if not (hop <= reach.per_sample * F64(fix.sample - fixes[from].sample) + reach.slack) {
+        continue
+      }
+
       longer = Route {
         stops: routes[from].stops + 1,
         length: routes[from].length + hop,
@@ -61,13 +86,32 @@ fn longest_route(fixes: [Fix], reach: Reach) -> List<Fix> {
       if not route.beats(longer) { route = longer }
     }
 
+    prove is_best_to(route, at, routes, fixes, reach)
     routes.push(route)
     best = best_so_far.last() else at
     best_so_far.push(if route.beats(routes[best]) { at } else { best })
   }
 
-  var stops = List<Fix>(), next: Size? = best_so_far.last()
+  last = best_so_far.last() else return []
+  prove every other: List<Fix> {
+    if rules.can_visit(other, reach) and (every fix in other { fixes.has(fix) }) {
+      other.size <= routes[last].stops
+    }
+  } by {
+    no_route_is_longer(other, routes, fixes, reach)
+  }
+
+  var stops = List<Fix>(), next: Size? = last
   for at, fix in reverse fixes {
+    invariant every stop in stops { fixes.has(stop) }
+    invariant every i in 1..stops.size { rules.can_follow(stops[i], stops[i - 1], reach) }
+    invariant match next {
+      some(n) => n < at
+        and stops.size + routes[n].stops == routes[last].stops
+        and (stops.size == 0 or rules.can_follow(fixes[n], stops[stops.size - 1], reach))
+      none => stops.size == routes[last].stops
+    }
+
     if next == at {
       stops.push(fix)
       next = routes[at].previous

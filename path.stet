@@ -3,6 +3,7 @@
 import parallel
 import vectors { Vec2, vec2 }
 import ./fixes { Fix, Reach, Rejection }
+import ./rules/route
 import ./settings { NotNegative, Positive }
 import ./steps { Drift, OffMap, Steps, Travel, no_drift }
 import ./track { Track }
@@ -44,11 +45,12 @@ pub PathError is Shown {
 // Sketches the path of a track through its fixes, which may be in any order.
 pub fn sketch(track: Track, given: [Fix], map: MapSettings = MapSettings {}) -> Path
     fails PathError {
-  claim if succeeds { result.east.size == track.size() }
-  claim if succeeds {
-    every fix in result.accepted { given.has(fix) }
-  }
-
+  spec count = track.pitch.size
+  spec limit = route.reach(track.settings, map)
+  claim if succeeds { result.east.size == count }
+  claim if succeeds { route.is_route(result.accepted, given, count, limit) }
+  claim if succeeds { route.is_longest(result.accepted, given, count, limit) }
+  claim (fails :no_fix) == not given.any(fix => 0 <= fix.sample < count)
   claim if succeeds {
     every fix in given { fixes.is_reported(fix, result.accepted, result.rejected) }
   }
@@ -60,6 +62,10 @@ pub fn sketch(track: Track, given: [Fix], map: MapSettings = MapSettings {}) -> 
   }
 
   screened = fixes.screen(given, track.size(), reach)
+  prove every fix in given {
+    if 0 <= fix.sample < count { route.is_route([fix], given, count, limit) }
+  }
+
   if screened.accepted.is_empty() { fail :no_fix }
 
   var east = List.filled(track.size(), i32(0)), north = List.filled(track.size(), i32(0))

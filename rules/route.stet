@@ -1,0 +1,38 @@
+// Which fixes should be accepted.
+
+import ../fixes { Fix, Reach }
+import ../path { MapSettings }
+import ../settings { Settings }
+
+// Two fixes may be as far apart as the top speed allows, plus the error of each.
+pub spec fn reach(settings: Settings, map: MapSettings) -> Reach {
+  Reach {
+    per_sample: settings.gait.top_speed * (map.units_per_meter / settings.samples_per_second),
+    slack: 2.0 * map.fix_error * map.units_per_meter,
+  }
+}
+
+pub spec fn can_follow(earlier: Fix, later: Fix, limit: Reach) -> Bool {
+  opaque
+  (east, north) = (F64(earlier.east) - F64(later.east), F64(earlier.north) - F64(later.north))
+  0 <= earlier.sample < later.sample
+    and (east * east + north * north).sqrt()
+      <= limit.per_sample * F64(later.sample - earlier.sample) + limit.slack
+}
+
+pub spec fn can_visit(stops: [Fix], limit: Reach) -> Bool {
+  every i in 1..stops.size { can_follow(stops[i - 1], stops[i], limit) }
+}
+
+// These are some of the given fixes, within the recording, that the animal could have visited in
+// turn.
+pub spec fn is_route(stops: [Fix], given: [Fix], sample_count: Int, limit: Reach) -> Bool {
+  can_visit(stops, limit)
+    and every fix in stops { given.has(fix) and 0 <= fix.sample < sample_count }
+}
+
+pub spec fn is_longest(stops: [Fix], given: [Fix], sample_count: Int, limit: Reach) -> Bool {
+  every other: List<Fix> {
+    if is_route(other, given, sample_count, limit) { other.size <= stops.size }
+  }
+}
