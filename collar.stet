@@ -82,6 +82,12 @@ pub fn sketch_path(measured: Track, given: [Fix], map: MapSettings = MapSettings
   claim if succeeds { route.is_route(result.accepted, given, count, reach) }
   claim if succeeds { route.is_longest(result.accepted, given, count, reach) }
 
+  // Each fix is either accepted or rejected, with a reason that's true.
+  claim if succeeds { route.lists_each(given, result.accepted, result.rejected) }
+  claim if succeeds {
+    every rejection in result.rejected { route.has_right_reason(rejection, result.accepted, count) }
+  }
+
   // One fix within the recording is enough.
   claim (fails :no_fix) == not given.any(fix => 0 <= fix.sample < count)
 

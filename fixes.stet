@@ -25,16 +25,16 @@ pub data Reach { per_sample: F64, slack: F64 }
 pub fn screen(fixes: [Fix], sample_count: Size, reach: Reach) -> Screened {
   claim rules.is_route(result.accepted, fixes, sample_count, reach)
   claim rules.is_longest(result.accepted, fixes, sample_count, reach)
-  claim every fix in fixes { is_reported(fix, result.accepted, result.rejected) }
+  claim rules.lists_each(fixes, result.accepted, result.rejected)
+  claim every rejection in result.rejected {
+    rules.has_right_reason(rejection, result.accepted, sample_count)
+  }
 
   in_order = fixes.sorted_by(fix => fix.sample)
   candidates = in_order.filter(fix => 0 <= fix.sample < sample_count)
   accepted = longest_route(candidates, reach)
+  prove every fix: Fix { in_order.count_of(fix) == fixes.count_of(fix) }
   Screened { rejected: rejections(in_order, accepted, sample_count), accepted }
-}
-
-pub spec fn is_reported(fix: Fix, accepted: [Fix], rejected: [Rejection]) -> Bool {
-  accepted.has(fix) or any rejection in rejected { rejection.fix == fix }
 }
 
 // The best route that ends at some fix.
@@ -46,7 +46,7 @@ fn Route.beats(self, other: Route) -> Bool {
 }
 
 fn longest_route(fixes: [Fix], reach: Reach) -> List<Fix> {
-  proved require is_in_order(fixes)
+  proved require is_in_order(fixes), every fix in fixes { fix.sample >= 0 }
   claim rules.can_visit(result, reach) and every fix in result { fixes.has(fix) }
   claim every other: List<Fix> {
     if rules.can_visit(other, reach) and (every fix in other { fixes.has(fix) }) {
@@ -127,11 +127,29 @@ fn distance(a: Fix, b: Fix) -> F64 {
 }
 
 fn rejections(in_order: [Fix], accepted: [Fix], sample_count: Size) -> List<Rejection> {
-  claim every fix in in_order { is_reported(fix, accepted, result) }
+  proved require is_in_order(in_order)
+  proved require every i in 1..accepted.size { accepted[i - 1].sample < accepted[i].sample }
+  proved require every fix in accepted { in_order.has(fix) }
+  claim rules.lists_each(in_order, accepted, result)
+  claim every rejection in result { rules.has_right_reason(rejection, accepted, sample_count) }
 
   var rejected = List<Rejection>(), matched = 0
   taken = Set.of(accepted.map(fix => fix.sample))
-  for fix in in_order {
+  prove every j in 0..accepted.size {
+    every i in 0..j { accepted[i].sample < accepted[j].sample }
+  }
+
+  for _at, fix in in_order {
+    invariant 0 <= matched <= accepted.size
+    invariant every i in matched..accepted.size {
+      any j in _at..in_order.size { in_order[j] == accepted[i] }
+    }
+
+    invariant rules.lists_each(in_order[.._at], accepted[..matched], rejected)
+    invariant every rejection in rejected {
+      rules.has_right_reason(rejection, accepted, sample_count)
+    }
+
     if accepted.get(matched) == fix {
       matched += 1
     } else if not (0 <= fix.sample < sample_count) {

@@ -51,8 +51,9 @@ pub fn sketch(track: Track, given: [Fix], map: MapSettings = MapSettings {}) -> 
   claim if succeeds { route.is_route(result.accepted, given, count, limit) }
   claim if succeeds { route.is_longest(result.accepted, given, count, limit) }
   claim (fails :no_fix) == not given.any(fix => 0 <= fix.sample < count)
+  claim if succeeds { route.lists_each(given, result.accepted, result.rejected) }
   claim if succeeds {
-    every fix in given { fixes.is_reported(fix, result.accepted, result.rejected) }
+    every rejection in result.rejected { route.has_right_reason(rejection, result.accepted, count) }
   }
 
   scale = map.units_per_meter / track.settings.samples_per_second

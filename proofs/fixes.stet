@@ -4,7 +4,7 @@ part of fixes
 
 spec fn is_in_order(fixes: [Fix]) -> Bool {
   every j in 0..fixes.size {
-    every i in 0..=j { 0 <= fixes[i].sample <= fixes[j].sample }
+    every i in 0..=j { fixes[i].sample <= fixes[j].sample }
   }
 }
 

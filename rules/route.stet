@@ -1,6 +1,6 @@
-// Which fixes should be accepted.
+// Which fixes should be accepted, and what the caller is told of the rest.
 
-import ../fixes { Fix, Reach }
+import ../fixes { Fix, Reach, Rejection }
 import ../path { MapSettings }
 import ../settings { Settings }
 
@@ -34,5 +34,23 @@ pub spec fn is_route(stops: [Fix], given: [Fix], sample_count: Int, limit: Reach
 pub spec fn is_longest(stops: [Fix], given: [Fix], sample_count: Int, limit: Reach) -> Bool {
   every other: List<Fix> {
     if is_route(other, given, sample_count, limit) { other.size <= stops.size }
+  }
+}
+
+// Each fix is listed as many times as it was given.
+pub spec fn lists_each(given: [Fix], accepted: [Fix], rejected: [Rejection]) -> Bool {
+  every fix: Fix {
+    accepted.count_of(fix) + rejected.count(rejection => rejection.fix == fix)
+      == given.count_of(fix)
+  }
+}
+
+pub spec fn has_right_reason(rejection: Rejection, accepted: [Fix], sample_count: Int) -> Bool {
+  is_inside = 0 <= rejection.fix.sample < sample_count
+  is_taken = any fix in accepted { fix.sample == rejection.fix.sample }
+  match rejection.reason {
+    :outside_recording => not is_inside
+    :repeated => is_inside and is_taken
+    :too_far => is_inside and not is_taken
   }
 }
