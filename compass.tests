@@ -103,9 +103,19 @@ test "junk doesn't fill a hole" (seed: u32) {
 
 test "a little junk doesn't spoil readings that cover the sphere" (seed: u32) {
   var rng = random.new(seed)
-  directions = anywhere(edit rng, 2000) + junk(edit rng, 10, 0.5)
+
+  // Even if all of the junk is as far out as it can be, the scatter is under 3%.
+  directions = anywhere(edit rng, 4000) + junk(edit rng, 10, 0.5)
   calibration = calibrate_from(edit rng, directions, 0.005)
   expect worst_error(edit rng, calibration) < 0.02
+}
+
+test "junk that takes the scatter over its limit gets a calibration refused" {
+  var rng = random.new(1_694_614_539)
+  directions = anywhere(edit rng, 2000) + junk(edit rng, 10, 0.5)
+  columns = Columns.of(directions.map(d => sensed(d + noise(edit rng) * 0.005)))
+  expect calibrate(columns.axes()) fails :poor_fit
+  expect calibrate(columns.axes(), FitLimits { max_scatter: 0.032 }) succeeds
 }
 
 test "a hole is refused if it's wide, however well the rest fits" (seed: u32) {
