@@ -27,6 +27,7 @@ SPEC.md is a short brief, so these were decided without the owner.
 - Speed is over the ground, and isn't scaled by pitch, since a collar's pitch mostly shows how the head is held. It's capped at the gait's top speed. A movement reading that isn't finite gives no speed.
 - A sample with no heading adds no step of its own, and doesn't borrow an earlier heading.
 - Between two fixes, the amount by which the steps miss is shared out by distance walked, with or without a heading. No step takes more than its own distance, and the rest is spread evenly over time.
+- If the map's units are so small that steps average over 1,000 of them, and rounding makes the path jump, it fails with `:off_map`.
 - Before the first fix and after the last, the steps aren't corrected.
 - Two fixes can both be accepted if they're at different samples, and no further apart than the top speed allows plus twice `fix_error` (50 m). Of two equally large sets of fixes, the one with the shorter route wins, and then the earlier.
 - Slips are judged 5 seconds of movement at a time, by the mean cosine of the roll, so a spinning collar counts too. Rests are ignored, and a slip can span one. `SlipSettings` changes the limits.

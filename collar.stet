@@ -15,6 +15,7 @@ import ./mounting
 import ./path
 import ./readings
 import ./rules/coverage
+import ./rules/pace
 import ./rules/route
 import ./settings
 import ./slips
@@ -73,7 +74,7 @@ pub fn calibrate(field: Axes, limits: FitLimits = FitLimits {}) -> Calibration
 pub fn sketch_path(measured: Track, given: [Fix], map: MapSettings = MapSettings {}) -> Path
     fails PathError {
   spec count = measured.pitch.size
-  spec reach = route.reach(measured.settings, map)
+  spec reach = route.reach(measured.settings, map.units_per_meter, map.fix_error)
 
   // There's a position for each sample. Path's own claim puts the accepted fixes among them.
   claim if succeeds { result.east.size == count and result.north.size == count }
@@ -86,6 +87,12 @@ pub fn sketch_path(measured: Track, given: [Fix], map: MapSettings = MapSettings
   claim if succeeds { route.lists_each(given, result.accepted, result.rejected) }
   claim if succeeds {
     every rejection in result.rejected { route.has_right_reason(rejection, result.accepted, count) }
+  }
+
+  // The path never jumps, even to reach a fix. That's checked on every call.
+  spec scale = map.units_per_meter / measured.settings.samples_per_second
+  claim if succeeds {
+    pace.never_jumps(result.east, result.north, result.accepted, measured.speed, scale)
   }
 
   // One fix within the recording is enough.

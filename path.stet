@@ -1,8 +1,11 @@
 // Pins the animal's steps to its fixes.
 
+part proofs/path
+
 import parallel
 import vectors { Vec2, vec2 }
 import ./fixes { Fix, Reach, Rejection }
+import ./rules/pace
 import ./rules/route
 import ./settings { NotNegative, Positive }
 import ./steps { Drift, OffMap, Steps, Travel, no_drift }
@@ -46,10 +49,20 @@ pub PathError is Shown {
 pub fn sketch(track: Track, given: [Fix], map: MapSettings = MapSettings {}) -> Path
     fails PathError {
   spec count = track.pitch.size
-  spec limit = route.reach(track.settings, map)
+  spec limit = route.reach(track.settings, map.units_per_meter, map.fix_error)
   claim if succeeds { result.east.size == count }
   claim if succeeds { route.is_route(result.accepted, given, count, limit) }
   claim if succeeds { route.is_longest(result.accepted, given, count, limit) }
+  claim if succeeds {
+    pace.never_jumps(
+      result.east,
+      result.north,
+      result.accepted,
+      track.speed,
+      map.units_per_meter / track.settings.samples_per_second,
+    )
+  }
+
   claim (fails :no_fix) == not given.any(fix => 0 <= fix.sample < count)
   claim if succeeds { route.lists_each(given, result.accepted, result.rejected) }
   claim if succeeds {
@@ -73,7 +86,7 @@ pub fn sketch(track: Track, given: [Fix], map: MapSettings = MapSettings {}) -> 
   all_steps = Steps { heading: track.heading, speed: track.speed, scale }
   legs = Legs { steps: all_steps, stops: screened.accepted }
   legs.walk_all(0, legs.stops.size + 1, edit east, edit north) catch OffMap(_) { fail :off_map }
-  pin(screened.accepted, edit east, edit north)
+  proof legs_join(legs, east, north)
   Path { east, north, accepted: screened.accepted, rejected: screened.rejected }
 }
 
@@ -82,6 +95,8 @@ data Legs { steps: Steps, stops: [Fix] } where stops.size > 0
 
 // Returns the sample at which a leg begins, which is where the one before it ends.
 fn Legs.start(self, leg: Size) -> Int {
+  claim result == @start_of(leg)
+
   if leg == 0 { 0 } else { @stops.get(leg - 1)?.sample else @steps.heading.size }
 }
 
@@ -95,11 +110,20 @@ const max_shares = 96
 // the cores.
 fn Legs.walk_all(self, from: Size, to: Size, edit east: [i32], edit north: [i32]) {
   require from <= to
+  require to <= @stops.size + 1
+  claim if succeeds {
+    every leg in from..to { @is_walked_in(leg, @start_of(from), east, north) }
+  }
+
   decreases to - from
 
   origin = @start(from)
   if to - from < 2 or east.size <= max(min_share, @steps.heading.size / max_shares) {
     for leg in from..to {
+      invariant every done in from..leg {
+        @is_walked_in(done, origin, east, north) and @start_of(done + 1) <= @start_of(leg)
+      }
+
       (a, b) = (@start(leg) - origin, @start(leg + 1) - origin)
       @walk(leg, edit east[a..b], edit north[a..b])
     }
@@ -122,6 +146,9 @@ fn Legs.walk_all(self, from: Size, to: Size, edit east: [i32], edit north: [i32]
 // Before the first fix and after the last, nothing shows how far the steps have drifted, so they're
 // left as they are.
 fn Legs.walk(self, leg: Size, edit east: [i32], edit north: [i32]) {
+  require leg <= @stops.size
+  claim if succeeds { @is_walked(leg, east, north) }
+
   taken = @steps.between(@start(leg), @start(leg + 1))
   start = if leg == 0 {
     position(@stops[0]) - steps.total(taken).offset
@@ -136,6 +163,40 @@ fn Legs.walk(self, leg: Size, edit east: [i32], edit north: [i32]) {
   }
 
   steps.walk(taken, start, drift, edit east, edit north)
+
+  // The leg begins at its fix already, by way of floats. Writing the fix as integers makes that
+  // certain, and if it hid a fault in the walk, there would now be a jump.
+  if leg > 0 {
+    (east[0], north[0]) = (@stops[leg - 1].east, @stops[leg - 1].north)
+  }
+
+  if @is_smooth(leg, taken, east, north) { return }
+  if steps.total(taken).distance > max_exact_step * F64(east.size) { fail OffMap {} }
+  panic("the path jumps")
+}
+
+// If a leg's steps average more map units than this, their rounding alone can make a jump.
+const max_exact_step = 1000.0
+
+// Whether all of a leg's steps are short, including the last, which has to reach the next fix. The
+// prover can't follow the way that the walk rounds, so this is checked while the leg is in the
+// cache.
+fn Legs.is_smooth(self, leg: Size, taken: Steps, east: [i32], north: [i32]) -> Bool {
+  count = F64(east.size)
+  even_pace = if 0 < leg < @stops.size {
+    (position(@stops[leg]) - position(@stops[leg - 1])).length() / count
+  } else {
+    0.0
+  }
+
+  // Rounding two positions can add a unit to a step. Each addition in the leg's sums may also be
+  // out by half a millionth of one, and all of that falls on the last step.
+  slack = even_pace + 1.1 + count / 1e6
+  if not steps.are_short(taken, slack, east, north) { return false }
+  if leg == @stops.size or east.is_empty() { return true }
+  (goal, last) = (@stops[leg], east.size - 1)
+  (eastward, northward) = (F64(goal.east) - F64(east[last]), F64(goal.north) - F64(north[last]))
+  steps.is_short(eastward, northward, taken.speed[last], taken.scale, slack)
 }
 
 fn position(fix: Fix) -> Vec2<F64> { vec2(F64(fix.east), F64(fix.north)) }
@@ -150,15 +211,4 @@ fn drift_to(goal: Vec2<F64>, travel: Travel, step_count: Int) -> Drift {
   if divisor == 0.0 { return no_drift }
   per_distance = miss / divisor
   Drift { per_distance, per_step: (miss - per_distance * travel.distance) / F64(step_count) }
-}
-
-// Each leg begins at its fix already, by way of floats. Writing the fixes here as integers makes
-// that certain whatever the vector loops do.
-fn pin(accepted: [Fix], edit east: [i32], edit north: [i32]) {
-  require every i in 1..accepted.size { accepted[i - 1].sample < accepted[i].sample }
-  claim every fix in accepted { passes_through(east, north, fix) }
-
-  for fix in accepted {
-    (east[fix.sample], north[fix.sample]) = (fix.east, fix.north)
-  }
 }

@@ -1,4 +1,4 @@
-import random
+import random { Rng }
 import ./settings { Settings }
 import ./stepwise
 import ./world { Truth, track_of, usual }
@@ -165,4 +165,52 @@ test "a path is refused whichever core's share leaves the map" {
   (top, bottom) = (i32.max_value(), i32.min_value())
   expect sketch(track, [fix_at(9, bottom, 0), fix_at(min_share, bottom + 9, 0)]) fails :off_map
   expect sketch(track, [fix_at(0, top - 9, 0), fix_at(min_share - 9, top, 0)]) fails :off_map
+}
+
+test "a jump is noticed anywhere in a leg, even on the last step to a fix" {
+  (heading, speed) = ([F32(0); 40], [F32(0); 40])
+  (size, at, is_eastward) =
+    (each(i32(-3), i32(3), i32.min_value()), each(1..=40), each(true, false))
+  stops: List<Fix> = [fix_at(40, 0, 0)]
+  legs = Legs { steps: Steps { heading, speed, scale: 1.0 }, stops }
+  (still, jumping) =
+    (List.filled(40, i32(0)), List.filled_by(40, i => if i < at { size } else { 0 }))
+  expect legs.is_smooth(0, legs.steps, still, still)
+  (east, north) = if is_eastward { (jumping, still) } else { (still, jumping) }
+  expect not legs.is_smooth(0, legs.steps, east, north)
+}
+
+// Straight lines are the worst case for the sines' errors, and a fix right behind the animal is the
+// worst for the drift.
+fn any_straight_outing(edit rng: Rng, reach: i32) -> (Track, List<Fix>) {
+  heading = if rng.chance(0.5) { F64(90 * rng.below(4)) } else { 360.0 * rng.float() }
+  moving = rng.choice([0.0, 0.01, 0.5, 1.0]) else panic("no choices")
+  truths = List.filled_by(1 + rng.below(rng.choice([4, 900]) else panic("no choices")), _ => {
+    effort = if rng.chance(moving) { 5.0 * rng.float() } else { 0.0 }
+    Truth { heading, effort, strength: if rng.chance(0.01) { 2.0 } else { 1.0 } }
+  })
+
+  given = List.filled_by(1 + rng.below(4), _ => {
+    along = F64(reach) * (rng.choice([0.0, 0.0, -1.0, 1.0, rng.float()]) else panic("no choices"))
+    (east, north) = (along * heading.to_radians().sin(), along * heading.to_radians().cos())
+    fix_at(rng.below(truths.size), i32(east.to_int_clamped()), i32(north.to_int_clamped()))
+  })
+
+  (track_of(truths), given)
+}
+
+test "the check for jumps refuses no path that fits on the map" (seed: u64) {
+  var rng = random.new(seed)
+  (track, given) = any_straight_outing(edit rng, each(i32(3), i32(5000), i32(2_000_000_000)))
+  for units_per_meter in [1e-300, 0.001, 0.3, 1.0, 100.0, 1000.0] {
+    expect sketch(track, given, MapSettings { units_per_meter, fix_error: 1e300 }) succeeds
+  }
+}
+
+test "steps that are too long to place are refused, and never panic" (seed: u64) {
+  var rng = random.new(seed)
+  (track, given) = any_straight_outing(edit rng, each(i32(3), i32(2_000_000_000)))
+  for units_per_meter in [1e5, 1e7, 1e9, 1e17, 1e300, F64.max_value()] {
+    _ = sketch(track, given, MapSettings { units_per_meter }) catch :off_map { continue }
+  }
 }

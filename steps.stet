@@ -4,6 +4,7 @@ import math
 import vectors { Vec2, vec2 }
 import cpu/simd512
 import ./angles
+import ./rules/pace as pace_rules
 
 // The headings and speeds of some samples, and the map units that a step covers at 1 m/s.
 pub data Steps { heading: [F32], speed: [F32], scale: F64 } where speed.size == heading.size
@@ -154,6 +155,77 @@ pub simd fn walk(
     store_rounded(start.x, edit east[at..end], i => x[i])
     store_rounded(start.y, edit north[at..end], i => y[i])
   }
+}
+
+// Whether no step between these positions is too long for `is_short`.
+pub simd fn are_short(steps: Steps, slack: F64, east: [i32], north: [i32]) -> Bool {
+  require east.size == steps.speed.size, north.size == east.size
+  claim if result { all_short(steps.speed, steps.scale, slack, east, north) }
+
+  simd512.enable()
+
+  // Most maps' units are far longer than a step, and then there's no need for floats.
+  var gaps: u32 = 0
+  for i in 0..east.size - 1 {
+    invariant if gaps <= 1 {
+      every j in 0..i {
+        pace_rules.is_short(
+          east[j],
+          north[j],
+          east[j + 1],
+          north[j + 1],
+          steps.speed[j],
+          steps.scale,
+          slack,
+        )
+      }
+    }
+
+    gaps |= gap(east[i], east[i + 1]) | gap(north[i], north[i + 1])
+  }
+
+  if gaps <= 1 { return true }
+
+  var long: u32 = 0
+  for i in 0..east.size - 1 {
+    invariant if long == 0 {
+      every j in 0..i {
+        pace_rules.is_short(
+          east[j],
+          north[j],
+          east[j + 1],
+          north[j + 1],
+          steps.speed[j],
+          steps.scale,
+          slack,
+        )
+      }
+    }
+
+    (eastward, northward) = (F64(east[i + 1]) - F64(east[i]), F64(north[i + 1]) - F64(north[i]))
+    long |= u32(not is_short(eastward, northward, steps.speed[i], steps.scale, slack))
+  }
+
+  long == 0
+}
+
+pub spec fn all_short(speed: [F32], scale: F64, slack: F64, east: [i32], north: [i32]) -> Bool {
+  east.size == speed.size and north.size == speed.size and every i in 0..speed.size - 1 {
+    pace_rules.is_short(east[i], north[i], east[i + 1], north[i + 1], speed[i], scale, slack)
+  }
+}
+
+inline fn gap(a: i32, b: i32) -> u32 {
+  claim result == max(a - b, b - a)
+
+  u32.wrap(max(a, b)) -% u32.wrap(min(a, b))
+}
+
+// A step goes its own distance, and its share of the drift may be as much again. The sines' errors
+// can add a little to both.
+pub inline fn is_short(eastward: F64, northward: F64, speed: F32, scale: F64, slack: F64) -> Bool {
+  limit = 2.001 * (F64(if speed.is_nan() { 0.0 } else { speed }) * scale) + slack
+  (eastward.abs() <= limit) & (northward.abs() <= limit)
 }
 
 inline fn Drift.at(self, distance: F64) -> Vec2<F64> {

@@ -1,14 +1,13 @@
 // Which fixes should be accepted, and what the caller is told of the rest.
 
 import ../fixes { Fix, Reach, Rejection }
-import ../path { MapSettings }
 import ../settings { Settings }
 
 // Two fixes may be as far apart as the top speed allows, plus the error of each.
-pub spec fn reach(settings: Settings, map: MapSettings) -> Reach {
+pub spec fn reach(settings: Settings, units_per_meter: F64, fix_error: F64) -> Reach {
   Reach {
-    per_sample: settings.gait.top_speed * (map.units_per_meter / settings.samples_per_second),
-    slack: 2.0 * map.fix_error * map.units_per_meter,
+    per_sample: settings.gait.top_speed * (units_per_meter / settings.samples_per_second),
+    slack: 2.0 * fix_error * units_per_meter,
   }
 }
 

@@ -1,0 +1,62 @@
+// What's known of each leg, and how that adds up to the whole path.
+
+part of path
+
+// The leg's own positions begin at its fix, and reach the next one by short steps.
+spec fn Legs.is_walked(self, leg: Int, east: [i32], north: [i32]) -> Bool {
+  opaque
+  (from, to) = (@start_of(leg), @start_of(leg + 1))
+  if not (0 <= leg <= @stops.size and 0 <= from <= to <= @steps.speed.size) { return false }
+  if east.size != to - from or north.size != east.size { return false }
+  slack = pace.slack(leg, @stops, @steps.speed.size)
+  last = east.size - 1
+  (leg == 0
+      or (east.size > 0 and east[0] == @stops[leg - 1].east and north[0] == @stops[leg - 1].north))
+    and steps.all_short(@steps.speed[from..to], @steps.scale, slack, east, north)
+    and (leg == @stops.size
+      or last < 0
+      or pace.is_short(
+        east[last],
+        north[last],
+        @stops[leg].east,
+        @stops[leg].north,
+        @steps.speed[to - 1],
+        @steps.scale,
+        slack,
+      ))
+}
+
+spec fn Legs.start_of(self, leg: Int) -> Int { pace.leg_start(leg, @stops, @steps.speed.size) }
+
+// The same, where the columns hold several legs and begin at sample `origin`.
+spec fn Legs.is_walked_in(self, leg: Int, origin: Int, east: [i32], north: [i32]) -> Bool {
+  (a, b) = (@start_of(leg) - origin, @start_of(leg + 1) - origin)
+  0 <= a <= b <= min(east.size, north.size) and @is_walked(leg, east[a..b], north[a..b])
+}
+
+proof fn legs_join(legs: Legs, east: [i32], north: [i32]) {
+  require east.size == legs.steps.speed.size, north.size == east.size
+  require every leg in 0..=legs.stops.size { legs.is_walked_in(leg, 0, east, north) }
+  claim every fix in legs.stops { passes_through(east, north, fix) }
+  claim pace.never_jumps(east, north, legs.stops, legs.steps.speed, legs.steps.scale)
+
+  prove every i in 0..legs.stops.size { passes_through(east, north, legs.stops[i]) } by {
+    prove legs.is_walked_in(i + 1, 0, east, north)
+  }
+
+  prove every leg in 0..=legs.stops.size {
+    every i in max(0, legs.start_of(leg))..min(legs.start_of(leg + 1), east.size - 1) {
+      pace.is_short(
+        east[i],
+        north[i],
+        east[i + 1],
+        north[i + 1],
+        legs.steps.speed[i],
+        legs.steps.scale,
+        pace.slack(leg, legs.stops, east.size),
+      )
+    }
+  } by {
+    prove legs.is_walked_in(leg, 0, east, north)
+  }
+}
