@@ -1,0 +1,72 @@
+// Prints a digest of the package's answers for inputs that are shared among the cores in various
+// ways. test/same_on_any_cores.sh compares what it prints on each number of them.
+
+import collar { Axes, Fix, MapSettings, Mounting, Readings, Settings, Site, SlipSettings, Track }
+import ../demo/deer
+
+fn main() {
+  track = measure()
+  last = track.size() - 1
+  for column in [track.pitch[..], track.roll[..], track.heading[..], track.speed[..]] {
+    Console.print("column: {digest(column.map(value => value.bits()))}")
+  }
+
+  for spacing in [7, 9000, 1_000_003] {
+    fixes = List.filled_by(last / spacing + 1, n => fix_at(n * spacing, i32(n % 40)))
+    for units_per_meter in [1.0, 1000.0] { print_path(track, fixes, units_per_meter) }
+  }
+
+  // One leg crosses nearly all of the map, where its sums round the most.
+  print_path(track, [fix_at(0, -2_000_000_000), fix_at(last, 2_000_000_000)], 1000.0)
+
+  // Only the first core's share leaves the map, and then only the last one's.
+  edge = i32.max_value()
+  print_path(track, [fix_at(last / 2, edge), fix_at(last, 0)], 1000.0)
+  print_path(track, [fix_at(0, 0), fix_at(last / 2, edge)], 1000.0)
+
+  for max_roll in [1.0, 5.6, 30.0] {
+    for window_seconds in [0.1, 5.0, 2000.0] {
+      slips = collar.find_slips(track, SlipSettings { max_roll, window_seconds, min_seconds: 0.0 })
+      text = "{slips.map(slip => (slip.from, slip.to, slip.roll.bits()))}"
+      Console.print("{slips.size} slips: {digest(text.bytes.map(byte => u32(byte)))}")
+    }
+  }
+}
+
+// Forty of the demo's outings, each cut into two batches at a different place.
+fn measure() -> Track {
+  (tumble, outing) = (deer.tumble(), deer.outing())
+  var track = Track.new(Settings {
+    samples_per_second: F64(deer.samples_per_second),
+    calibration: collar.calibrate(tumble.axes()),
+    mounting: Mounting { pitch: -15.0 },
+    site: Site { dip: 65.0 },
+  })
+
+  for lap in 0..40 {
+    cut = 1024 * lap + lap % 3
+    track.add(outing.readings().between(0, cut))
+    track.add(outing.readings().between(cut, outing.truth.size))
+  }
+
+  track
+}
+
+fn fix_at(sample: Int, east: i32) -> Fix { Fix { sample, east, north: east / 3 } }
+
+fn print_path(track: Track, fixes: [Fix], units_per_meter: collar.Positive) {
+  path = collar.sketch_path(track, fixes, MapSettings { units_per_meter }) catch e {
+    Console.print("no path: {e}")
+    return
+  }
+
+  positions = (path.east + path.north).map(position => u32.wrap(position))
+  Console.print("path through {path.accepted.size} fixes: {digest(positions)}")
+}
+
+// FNV-1a, a word at a time.
+fn digest(words: [u32]) -> Text {
+  var hash: u64 = 0xcbf2_9ce4_8422_2325
+  for word in words { hash = (hash ^ u64(word)) *% 0x100_0000_01b3 }
+  hash.hex(16)
+}
