@@ -17,6 +17,7 @@ import ./readings
 import ./rules/coverage
 import ./rules/pace
 import ./rules/route
+import ./rules/upright
 import ./settings
 import ./slips
 import ./track
@@ -103,5 +104,14 @@ pub fn sketch_path(measured: Track, given: [Fix], map: MapSettings = MapSettings
 
 // Returns the stretches where the collar seems to have turned around the neck, in order of time.
 pub fn find_slips(measured: Track, limits: SlipSettings = SlipSettings {}) -> List<Slip> {
+  // An animal that moves upright has no slips, however it lies at rest.
+  claim if upright.moves_upright(
+    measured.roll,
+    measured.speed,
+    upright.safe_roll(limits.max_roll),
+  ) {
+    result.is_empty()
+  }
+
   slips.find_slips(measured, limits)
 }

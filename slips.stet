@@ -1,6 +1,7 @@
 // Finds stretches where the collar seems to have turned around the neck. An animal may rest on its
 // side but it walks upright, so only samples in which it's moving count as evidence.
 
+import ./rules/upright
 import ./settings { NotNegative, Positive }
 import ./track { Track }
 import ./windows { Samples, Stretch }
@@ -30,6 +31,10 @@ pub data Slip {
 
 // Returns the slips in order of time.
 pub fn find_slips(track: Track, settings: SlipSettings = SlipSettings {}) -> List<Slip> {
+  claim if upright.moves_upright(track.roll, track.speed, upright.safe_roll(settings.max_roll)) {
+    result.is_empty()
+  }
+
   rate = track.settings.samples_per_second
   min_cosine = settings.max_roll.to_radians().cos()
   samples = Samples { roll: track.roll, speed: track.speed }

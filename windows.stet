@@ -5,6 +5,7 @@ import masks
 import parallel
 import cpu/simd512
 import ./angles
+import ./rules/upright
 
 pub data Samples { roll: [F32], speed: [F32] } where speed.size == roll.size
 
@@ -28,12 +29,20 @@ pub data Window { number: Int, sums: Stretch }
 // That's low both for a collar that's askew and for one that's spinning freely. Each window but the
 // last has the fewest moving samples that's at least `min_size`.
 pub fn find_askew(samples: Samples, min_size: F64, min_cosine: F64) -> List<List<Window>> {
+  claim if upright.moves_upright(samples.roll, samples.speed, upright_limit(min_cosine)) {
+    result.is_empty()
+  }
+
   (count, limit) = (samples.roll.size.ceil_div(block_size), upright_limit(min_cosine))
   is_shared = count >= min_shared_blocks
   blocks = if is_shared {
     parallel.filled_by(count, number => survey(samples.block(number), limit))
   } else {
     List.filled_by(count, number => survey(samples.block(number), limit))
+  }
+
+  prove if upright.moves_upright(samples.roll, samples.speed, limit) {
+    every number in 0..count { not blocks[number].is_suspect }
   }
 
   var moving_before: List<Int> = [0]
@@ -74,6 +83,7 @@ data Block { moving: u16, is_suspect: Bool }
 
 simd fn survey(block: Samples, limit: F32) -> Block {
   require block.roll.size <= block_size
+  claim if upright.moves_upright(block.roll, block.speed, limit) { not result.is_suspect }
 
   simd512.enable()
 
@@ -103,6 +113,8 @@ const run_size = 16 * block_size
 
 // Returns the windows that have a sample in some suspect block, each in just one run.
 fn Search.suspects(self, blocks: [Block]) -> List<Run> {
+  claim if blocks.all(block => not block.is_suspect) { result.is_empty() }
+
   var runs = List<Run>()
   for number, block in blocks {
     if not block.is_suspect { continue }
