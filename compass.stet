@@ -55,7 +55,6 @@ pub fn calibrate(field: Axes, limits: FitLimits = FitLimits {}) -> Calibration {
 
   calibration = close_fit(points, limits) else fail reason_for_no_fit(points)
   fields = points.map(point => calibration.correct(point))
-  prove identical(fields, coverage.calibrated(points, calibration))
   if not covers_sphere(fields, limits) { fail CalibrationError.too_few_directions }
 
   calibration

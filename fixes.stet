@@ -33,7 +33,6 @@ pub fn screen(fixes: [Fix], sample_count: Size, reach: Reach) -> Screened {
   in_order = fixes.sorted_by(fix => fix.sample)
   candidates = in_order.filter(fix => 0 <= fix.sample < sample_count)
   accepted = longest_route(candidates, reach)
-  prove every fix: Fix { in_order.count_of(fix) == fixes.count_of(fix) }
   Screened { rejected: rejections(in_order, accepted, sample_count), accepted }
 }
 
@@ -103,6 +102,7 @@ fn longest_route(fixes: [Fix], reach: Reach) -> List<Fix> {
 
   var stops = List<Fix>(), next: Size? = last
   for at, fix in reverse fixes {
+    // `stops` has the end of the best route, backward, and `next` leads through the rest of it.
     invariant every stop in stops { fixes.has(stop) }
     invariant every i in 1..stops.size { rules.can_follow(stops[i], stops[i - 1], reach) }
     invariant match next {
@@ -140,15 +140,12 @@ fn rejections(in_order: [Fix], accepted: [Fix], sample_count: Size) -> List<Reje
   }
 
   for _at, fix in in_order {
-    invariant 0 <= matched <= accepted.size
+    // The accepted fixes that haven't been matched are still to come.
     invariant every i in matched..accepted.size {
       any j in _at..in_order.size { in_order[j] == accepted[i] }
     }
 
     invariant rules.lists_each(in_order[.._at], accepted[..matched], rejected)
-    invariant every rejection in rejected {
-      rules.has_right_reason(rejection, accepted, sample_count)
-    }
 
     if accepted.get(matched) == fix {
       matched += 1

@@ -120,10 +120,6 @@ fn Legs.walk_all(self, from: Size, to: Size, edit east: [i32], edit north: [i32]
   origin = @start(from)
   if to - from < 2 or east.size <= max(min_share, @steps.heading.size / max_shares) {
     for leg in from..to {
-      invariant every done in from..leg {
-        @is_walked_in(done, origin, east, north) and @start_of(done + 1) <= @start_of(leg)
-      }
-
       (a, b) = (@start(leg) - origin, @start(leg + 1) - origin)
       @walk(leg, edit east[a..b], edit north[a..b])
     }

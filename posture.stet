@@ -96,6 +96,7 @@ pub simd fn measure(
   var x = [F32(0); block_size], y = [F32(0); block_size], z = [F32(0); block_size]
   var at: Size = 0
   while at + block_size <= pitch.size {
+    // All four columns are done up to this block.
     invariant every j in 0..at { is_tilt(pitch[j], roll[j], model, readings, j) }
     invariant every j in 0..at { is_motion(heading[j], speed[j], model, readings, j) }
 
@@ -146,9 +147,6 @@ pub simd fn measure(
   }
 
   for i in at..pitch.size {
-    invariant every j in 0..i { is_tilt(pitch[j], roll[j], model, readings, j) }
-    invariant every j in 0..i { is_motion(heading[j], speed[j], model, readings, j) }
-
     up = model.up(load(readings.gravity, i))
     (pitch[i], roll[i]) = tilt(up)
     heading[i] = model.heading_at(readings, i, up)

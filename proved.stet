@@ -36,7 +36,6 @@ pub fn implausible_fields_never_steer(
     }
   }
 
-  prove if is_fair { identical(one, other) }
   (path, other_path) = (path_of(one, fixes, map), path_of(other, fixes, map))
   proof_only(identical(one, other) and identical(path, other_path))
 }

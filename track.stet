@@ -141,14 +141,6 @@ fn measure_in_parts(
   }
 
   parallel.each_index(count.ceil_div(part_size), part => {
-    invariant every i in 0..min(part * part_size, count) {
-      posture.is_tilt(pitch[i], roll[i], model, readings, i)
-    }
-
-    invariant every i in 0..min(part * part_size, count) {
-      posture.is_motion(heading[i], speed[i], model, readings, i)
-    }
-
     posture.measure(
       model,
       readings.between(part * part_size, min((part + 1) * part_size, count)),

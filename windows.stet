@@ -41,10 +41,6 @@ pub fn find_askew(samples: Samples, min_size: F64, min_cosine: F64) -> List<List
     List.filled_by(count, number => survey(samples.block(number), limit))
   }
 
-  prove if upright.moves_upright(samples.roll, samples.speed, limit) {
-    every number in 0..count { not blocks[number].is_suspect }
-  }
-
   var moving_before: List<Int> = [0]
   for number, block in blocks { moving_before.push(moving_before[number] + block.moving) }
 

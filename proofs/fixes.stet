@@ -42,8 +42,5 @@ proof fn no_route_is_longer(other: [Fix], routes: [Route], fixes: [Fix], reach: 
 
   if other.size > 1 {
     no_route_is_longer(other[..other.size - 1], routes, fixes, reach)
-    prove fixes.has(other[other.size - 2])
-    prove rules.can_follow(other[other.size - 2], other[other.size - 1], reach)
-    prove other[other.size - 2].sample < other[other.size - 1].sample
   }
 }

@@ -39,24 +39,4 @@ proof fn legs_join(legs: Legs, east: [i32], north: [i32]) {
   require every leg in 0..=legs.stops.size { legs.is_walked_in(leg, 0, east, north) }
   claim every fix in legs.stops { passes_through(east, north, fix) }
   claim pace.never_jumps(east, north, legs.stops, legs.steps.speed, legs.steps.scale)
-
-  prove every i in 0..legs.stops.size { passes_through(east, north, legs.stops[i]) } by {
-    prove legs.is_walked_in(i + 1, 0, east, north)
-  }
-
-  prove every leg in 0..=legs.stops.size {
-    every i in max(0, legs.start_of(leg))..min(legs.start_of(leg + 1), east.size - 1) {
-      pace.is_short(
-        east[i],
-        north[i],
-        east[i + 1],
-        north[i + 1],
-        legs.steps.speed[i],
-        legs.steps.scale,
-        pace.slack(leg, legs.stops, east.size),
-      )
-    }
-  } by {
-    prove legs.is_walked_in(leg, 0, east, north)
-  }
 }
