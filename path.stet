@@ -167,7 +167,7 @@ fn Legs.walk(self, leg: Size, edit east: [i32], edit north: [i32]) {
   }
 
   if @is_smooth(leg, taken, east, north) { return }
-  if steps.total(taken).distance > max_exact_step * F64(east.size) { fail OffMap {} }
+  if not (steps.total(taken).distance <= max_exact_step * F64(east.size)) { fail OffMap {} }
   panic("the path jumps")
 }
 

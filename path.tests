@@ -214,3 +214,9 @@ test "steps that are too long to place are refused, and never panic" (seed: u64)
     _ = sketch(track, given, MapSettings { units_per_meter }) catch :off_map { continue }
   }
 }
+
+test "an infinite step between two fixes in a row is refused" {
+  track = track_of([resting, resting], Settings { ..usual, samples_per_second: 0.5 })
+  map = MapSettings { units_per_meter: F64.max_value() }
+  expect sketch(track, [fix_at(0, 0, 0), fix_at(1, 5, 0)], map) fails :off_map
+}
