@@ -14,19 +14,13 @@ pub fn implausible_fields_never_steer(
   map: MapSettings,
 ) -> ProofOnly<Bool> {
   require swapped.x.size == readings.field.x.size
-  claim if differ_only_where_implausible(earlier.settings, readings, Readings {
-    ..readings,
-    field: swapped,
-  }) {
-    result
-  }
+  spec is_fair = differs_only_where_implausible(swapped, readings, earlier.settings)
+  claim if is_fair { result }
 
-  other_readings = Readings { ..readings, field: swapped }
   var one = copy earlier, other = copy earlier
   one.add(readings)
-  other.add(other_readings)
+  other.add(Readings { ..readings, field: swapped })
   spec before = earlier.pitch.size
-  spec is_fair = differ_only_where_implausible(earlier.settings, readings, other_readings)
   prove if is_fair {
     every i in 0..swapped.x.size {
       identical(one.pitch[before + i], other.pitch[before + i])
@@ -44,10 +38,17 @@ fn path_of(track: Track, fixes: [Fix], map: MapSettings) -> collar.Path? {
   collar.sketch_path(track, fixes, map) catch _ { none }
 }
 
-spec fn differ_only_where_implausible(settings: Settings, a: Readings, b: Readings) -> Bool {
-  every i in 0..a.field.x.size {
-    identical(field_rules.reading(a.field, i), field_rules.reading(b.field, i))
-      or not (field_rules.is_plausible(settings, a, i) or field_rules.is_plausible(settings, b, i))
+spec fn differs_only_where_implausible(
+  swapped: Axes,
+  readings: Readings,
+  settings: Settings,
+) -> Bool {
+  if swapped.x.size != readings.field.x.size { return false }
+  other = Readings { ..readings, field: swapped }
+  every i in 0..swapped.x.size {
+    identical(field_rules.reading(readings.field, i), field_rules.reading(swapped, i))
+      or not (field_rules.is_plausible(settings, readings, i)
+        or field_rules.is_plausible(settings, other, i))
   }
 }
 

@@ -160,26 +160,14 @@ pub simd fn walk(
 // Whether no step between these positions is too long for `is_short`.
 pub simd fn are_short(steps: Steps, slack: F64, east: [i32], north: [i32]) -> Bool {
   require east.size == steps.speed.size, north.size == east.size
-  claim if result { all_short(steps.speed, steps.scale, slack, east, north) }
+  claim if result { are_short_up_to(east.size - 1, steps, slack, east, north) }
 
   simd512.enable()
 
   // Most maps' units are far longer than a step, and then there's no need for floats.
   var gaps: u32 = 0
   for i in 0..east.size - 1 {
-    invariant if gaps <= 1 {
-      every j in 0..i {
-        pace_rules.is_short(
-          east[j],
-          north[j],
-          east[j + 1],
-          north[j + 1],
-          steps.speed[j],
-          steps.scale,
-          slack,
-        )
-      }
-    }
+    invariant if gaps <= 1 { are_short_up_to(i, steps, slack, east, north) }
 
     gaps |= gap(east[i], east[i + 1]) | gap(north[i], north[i + 1])
   }
@@ -188,19 +176,7 @@ pub simd fn are_short(steps: Steps, slack: F64, east: [i32], north: [i32]) -> Bo
 
   var long: u32 = 0
   for i in 0..east.size - 1 {
-    invariant if long == 0 {
-      every j in 0..i {
-        pace_rules.is_short(
-          east[j],
-          north[j],
-          east[j + 1],
-          north[j + 1],
-          steps.speed[j],
-          steps.scale,
-          slack,
-        )
-      }
-    }
+    invariant if long == 0 { are_short_up_to(i, steps, slack, east, north) }
 
     (eastward, northward) = (F64(east[i + 1]) - F64(east[i]), F64(north[i + 1]) - F64(north[i]))
     long |= u32(not is_short(eastward, northward, steps.speed[i], steps.scale, slack))
@@ -209,8 +185,9 @@ pub simd fn are_short(steps: Steps, slack: F64, east: [i32], north: [i32]) -> Bo
   long == 0
 }
 
-pub spec fn all_short(speed: [F32], scale: F64, slack: F64, east: [i32], north: [i32]) -> Bool {
-  east.size == speed.size and north.size == speed.size and every i in 0..speed.size - 1 {
+pub spec fn are_short_up_to(end: Int, steps: Steps, slack: F64, east: [i32], north: [i32]) -> Bool {
+  (speed, scale) = (steps.speed, steps.scale)
+  east.size == speed.size and north.size == speed.size and every i in 0..min(end, speed.size - 1) {
     pace_rules.is_short(east[i], north[i], east[i + 1], north[i + 1], speed[i], scale, slack)
   }
 }

@@ -9,21 +9,21 @@ spec fn Legs.is_walked(self, leg: Int, east: [i32], north: [i32]) -> Bool {
   if not (0 <= leg <= @stops.size and 0 <= from <= to <= @steps.speed.size) { return false }
   if east.size != to - from or north.size != east.size { return false }
   slack = pace.slack(leg, @stops, @steps.speed.size)
+  taken = Steps {
+    heading: @steps.heading[from..to],
+    speed: @steps.speed[from..to],
+    scale: @steps.scale,
+  }
+
   last = east.size - 1
-  (leg == 0
-      or (east.size > 0 and east[0] == @stops[leg - 1].east and north[0] == @stops[leg - 1].north))
-    and steps.all_short(@steps.speed[from..to], @steps.scale, slack, east, north)
-    and (leg == @stops.size
-      or last < 0
-      or pace.is_short(
-        east[last],
-        north[last],
-        @stops[leg].east,
-        @stops[leg].north,
-        @steps.speed[to - 1],
-        @steps.scale,
-        slack,
-      ))
+  if leg > 0 and not passes_through(east, north, Fix { ..@stops[leg - 1], sample: 0 }) {
+    return false
+  }
+
+  if not steps.are_short_up_to(last, taken, slack, east, north) { return false }
+  if leg == @stops.size or east.is_empty() { return true }
+  (goal, speed) = (@stops[leg], taken.speed[last])
+  pace.is_short(east[last], north[last], goal.east, goal.north, speed, taken.scale, slack)
 }
 
 spec fn Legs.start_of(self, leg: Int) -> Int { pace.leg_start(leg, @stops, @steps.speed.size) }

@@ -13,19 +13,10 @@ pub spec fn never_jumps(
 ) -> Bool {
   count = speed.size
   east.size == count and north.size == count and every leg in 0..=accepted.size {
-    every i in max(0, leg_start(leg, accepted, count))..min(
-      leg_start(leg + 1, accepted, count),
-      count - 1,
-    ) {
-      is_short(
-        east[i],
-        north[i],
-        east[i + 1],
-        north[i + 1],
-        speed[i],
-        scale,
-        slack(leg, accepted, count),
-      )
+    (from, to) = (leg_start(leg, accepted, count), leg_start(leg + 1, accepted, count))
+    allowed = slack(leg, accepted, count)
+    every i in max(0, from)..min(to, count - 1) {
+      is_short(east[i], north[i], east[i + 1], north[i + 1], speed[i], scale, allowed)
     }
   }
 }
