@@ -53,18 +53,35 @@ A setting outside its range, or columns of unequal sizes, will panic. Test a num
 NOTES.md has the exact rules.
 
 ## What's proved
-- The path has a position for every sample, and passes exactly through every accepted fix.
-- Every accepted fix is one that you gave, and every fix that you gave is listed as accepted or rejected.
-- A sample has no heading if its calibrated field has the wrong strength or dip. Correcting the field and gravity readings, and turning your settings into those limits, are only tested.
-- A calibration is only returned if each of 2,000 directions around the sphere has readings within 38° of it, and most of those are on the sphere. That's checked on every call, and the proof shows that the check can't be skipped.
+The claims are on the calls that you make, in collar.stet and track.stet, and in proved.stet. Their terms are defined in rules/, apart from the code that they judge.
+
+**The track**
+- A sample has no heading if its calibrated field has the wrong strength or dip for your settings. Otherwise it has one from 0 to under 360, unless its gravity is unusable, or it or the field is nearly vertical. Those limits are as F32s work them out. That the heading is the right one is only tested.
+- An implausible field never steers the path. Replace it with any other implausible one, and you get exactly the same track and path.
+- `add` keeps all of the earlier samples, and a new sample's values depend only on its own readings and your settings. `at` shows what the columns hold.
+
+**The path**
+- It has a position for every sample, and passes exactly through every accepted fix.
+- The accepted fixes are ones that you gave, and the animal could have visited them in turn. No larger set of your fixes is like that.
+- Each fix is listed as accepted or rejected, as many times as you gave it. A reason rightly says whether the fix is outside the recording, or shares its sample with an accepted one.
+- It fails with `:no_fix` exactly when no fix is within the recording. When it fails with `:off_map` is only tested.
+
+**Slips**
+- An animal that's upright whenever it moves has no slips, however it lies at rest. Upright is just under `max_roll`: 29.98° for the usual 30°. That a real slip is found is only tested.
+
+## What's checked on every call
+The proofs show that these checks can't be skipped.
+- A calibration is only returned if its scatter is within your limit, and each of 2,000 directions around the sphere has readings within 38° of it, most of which are on the sphere. It's also proved that finite readings are accepted if their fit passes that and `max_stretch`, and that one sample of three full turns does. The fit itself is otherwise only tested.
+- The path doesn't jump, even to reach a fix. Along each axis, no step is longer than 2.001 times the distance walked in it, plus an even share of the way between the fixes on either side, plus rounding. That's 1.1 map units, and one more for each million samples in the stretch. A jump would be a bug, and panics, unless the map's units are too small for the steps (NOTES.md).
 
 ## What's only tested
 - Angles are within 0.01° of a plain F64 version (plain.tests), and match a simulated animal's. Within rounding of a limit, the two may disagree on whether there's an angle.
-- The path doesn't jump to reach a fix, isn't steered by an implausible field, and matches a plain version.
-- The accepted fixes are the best choice, compared with trying every choice.
-- Good readings are calibrated accurately, and one or two circles of them are refused.
-- Speeds, and finding slips.
-- The fast loops give exactly the angles, positions and slips that going a sample at a time does, however the work is divided.
+- The path follows the headings and shares out each miss as a plain version does, and the check for jumps passes. The prover can't follow the way that positions are rounded.
+- Of two equally large sets of fixes, the shorter route wins.
+- Good readings are calibrated accurately. One or two circles of them are refused, and so is a level turn with junk readings. Every direction is within 4° of one of the 2,000.
+- Speeds, finding slips, and that rests are ignored within a slip.
+- The fast loops give exactly the positions and slips that going a sample at a time does, however the work is divided.
+- Real threads give the answers that one core does (test/same_on_any_cores.sh). The proofs assume that.
 
 All of the test data is simulated. Indexes and sums that aren't proved are checked at run time.
 
@@ -74,6 +91,8 @@ All of the test data is simulated. Indexes and sums that aren't proved are check
 That takes six collars through the package, each with 30 days at 25 Hz (65 million samples) that are added an hour at a time. On four cores with AVX-512 they take about 1.4 s in all: posture is 2.4 ns a sample, the path 0.9 and slips 0.2. Much of that is the system supplying fresh memory, so it varies from run to run. On one core it's about 4 s, and AVX2 is nearly as fast as AVX-512. test/long_recording.stet runs a year at 10 Hz in 1.5 to 4 s.
 
 `add`, `sketch_path` and `find_slips` share large inputs among the cores, and give the same answers on any number of them. `STET_CORES` sets a limit. A batch of under 8,192 samples stays on one core, and so does each stretch between two fixes.
+
+The check for jumps is a few percent of the path's time, or about a fifth if steps are longer than a map unit.
 
 A track keeps 16 bytes a sample and a path 8, and readings can be dropped once they're added.
 

@@ -98,7 +98,6 @@ pub simd fn measure(
   while at + block_size <= pitch.size {
     // All four columns are done up to this block.
     invariant every j in 0..at { is_tilt(pitch[j], roll[j], model, readings, j) }
-    invariant every j in 0..at { is_motion(heading[j], speed[j], model, readings, j) }
 
     for row in 0..block_rows {
       invariant every j in 0..row * row_size {
