@@ -96,8 +96,11 @@ pub simd fn measure(
   var x = [F32(0); block_size], y = [F32(0); block_size], z = [F32(0); block_size]
   var at: Size = 0
   while at + block_size <= pitch.size {
-    // All four columns are done up to this block.
+    // The pitches and rolls are done up to this block.
     invariant every j in 0..at { is_tilt(pitch[j], roll[j], model, readings, j) }
+
+    // So are the headings and speeds.
+    invariant every j in 0..at { is_motion(heading[j], speed[j], model, readings, j) }
 
     for row in 0..block_rows {
       invariant every j in 0..row * row_size {
