@@ -34,6 +34,15 @@ test "a slip lasts through a rest, however the animal lies" {
   expect slips_of(truths) == [(7, 567, 90.0)]
 }
 
+test "an animal that twitches as it sleeps on its side hasn't slipped its collar" {
+  // It stirs for a second in every two minutes, for four hours.
+  sleep = List.filled_by(4 * 3600, i => {
+    Truth { roll: 85.0, effort: if i % 120 == 60 { 0.08 } else { 0.01 } }
+  })
+
+  expect slips_of(walk(300) + sleep + walk(300)) == []
+}
+
 test "a collar that's upside down or spinning has slipped" {
   upside_down = List.filled_by(100, i => Truth { roll: if i % 2 == 0 { 172.0 } else { -176.0 } })
   expect slips_of(upside_down) == [(0, 100, 178.0)]
