@@ -43,6 +43,49 @@ test "an animal that twitches as it sleeps on its side hasn't slipped its collar
   expect slips_of(walk(300) + sleep + walk(300)) == []
 }
 
+// Walks, with the collar straight or not, and rests in any position. A twitch lasts up to 3
+// seconds, and has at least 2 still ones on each side. The seed gives the same outing for any
+// `twitch`.
+fn any_walks_and_rests(seed: u64, rate: Size, twitch: F64) -> Track {
+  var rng = random.new(seed), truths = List<Truth>()
+  for _ in 0..4 {
+    slip = rng.choice([0.0, 0.0, 60.0, -120.0]) else panic("no choices")
+    truths += walk(10 * rate + rng.below(100 * rate), slip)
+    lying = rng.choice([0.0, 85.0, -85.0, 180.0]) else panic("no choices")
+    for _ in 0..rng.below(60) {
+      truths += rest(2 * rate + rng.below(5 * rate), lying)
+      truths += List.filled(1 + rng.below(3 * rate), Truth { roll: lying, effort: twitch })
+    }
+
+    truths += rest(2 * rate, lying)
+  }
+
+  track_of(truths, Settings { ..usual, samples_per_second: F64(rate) })
+}
+
+test "twitches in a rest never make, end, stretch or turn a slip" (seed: u64) {
+  rate = each(1, 10)
+  still = find_slips(any_walks_and_rests(seed, rate, 0.0))
+  expect find_slips(any_walks_and_rests(seed, rate, 0.5)) == still
+}
+
+test "a slip is found on an animal that stops and starts, in a gait that's uneven" (seed: u64) {
+  var rng = random.new(seed), truths = List<Truth>()
+  for _ in 0..15 {
+    // For 10 seconds, its effort only shows in a part of each stride.
+    stride = 2 + rng.below(9)
+    truths += List.filled_by(100, i => {
+      Truth { roll: 70.0, effort: if i % stride <= stride / 2 { 0.25 } else { 0.0 } }
+    })
+
+    truths += rest(rng.below(300), 0.0)
+  }
+
+  [slip] = find_slips(track_of(truths, Settings { ..usual, samples_per_second: 10.0 }))
+    else panic("there should be one slip")
+  expect slip.from == 0 and slip.to > truths.size - 310 and slip.roll.round() == 70.0
+}
+
 test "a collar that's upside down or spinning has slipped" {
   upside_down = List.filled_by(100, i => Truth { roll: if i % 2 == 0 { 172.0 } else { -176.0 } })
   expect slips_of(upside_down) == [(0, 100, 178.0)]
