@@ -16,7 +16,7 @@ SPEC.md is a short brief, so these were decided without the owner.
 4. I don't get a calibration from readings that cover too few directions.
 5. The angles that I get are within 0.01° of the plain version's.
 6. No fix is dropped without my being told, and one wild fix doesn't cost me the good ones.
-7. An animal that lies on its side isn't mistaken for a slipped collar.
+7. An animal that lies on its side, twitching or not, isn't mistaken for a slipped collar.
 
 ## Other rules
 - Calibration fails with `:poor_fit` if the readings point every way but scatter by over 3% or are stretched by over 2 to 1. `FitLimits` changes both. A noisy collar that's held still gets this failure too.
@@ -31,4 +31,5 @@ SPEC.md is a short brief, so these were decided without the owner.
 - Before the first fix and after the last, the steps aren't corrected.
 - Two fixes can both be accepted if they're at different samples, and no further apart than the top speed allows plus twice `fix_error` (50 m). Of two equally large sets of fixes, the one with the shorter route wins, and then the earlier.
 - Slips are judged 5 seconds of movement at a time, by the mean cosine of the roll, so a spinning collar counts too. Rests are ignored, and a slip can span one. `SlipSettings` changes the limits.
+- A twitch counts as rest when slips are judged. It's a bout with under 5 seconds of movement, where a pause of over a second ends a bout.
 - A slip is only reported. It changes no angle or position.

@@ -67,7 +67,7 @@ The claims are on the calls that you make, in collar.stet and track.stet, and in
 - It fails with `:no_fix` exactly when no fix is within the recording. When it fails with `:off_map` is only tested.
 
 **Slips**
-- An animal that's upright whenever it moves has no slips, however it lies at rest. Upright is just under `max_roll`: 29.98° for the usual 30°. That a real slip is found is only tested.
+- An animal that's upright in every sample that has a speed above 0 has no slips, however it lies in the others. Upright is just under `max_roll`: 29.98° for the usual 30°. That twitches are ignored, and that a real slip is found, are only tested.
 
 ## What's checked on every call
 The proofs show that these checks can't be skipped.
@@ -79,7 +79,7 @@ The proofs show that these checks can't be skipped.
 - The path follows the headings and shares out each miss as a plain version does, and the check for jumps passes. The prover can't follow the way that positions are rounded.
 - Of two equally large sets of fixes, the shorter route wins.
 - Good readings are calibrated accurately. One or two circles of them are refused, and so is a level turn with junk readings. Every direction is within 4° of one of the 2,000.
-- Speeds, finding slips, and that rests are ignored within a slip.
+- Speeds, finding slips, and that rests and twitches change no slip.
 - The fast loops give exactly the positions and slips that going a sample at a time does, however the work is divided.
 - Real threads give the answers that one core does (test/same_on_any_cores.sh). The proofs assume that.
 

@@ -1,6 +1,8 @@
 // Finds stretches where the collar seems to have turned around the neck. An animal may rest on its
-// side but it walks upright, so only samples in which it's moving count as evidence.
+// side but it walks upright, so only samples in which it's moving count as evidence, and twitches
+// don't.
 
+import ./bouts { BoutLimits }
 import ./rules/upright
 import ./settings { NotNegative, Positive }
 import ./track { Track }
@@ -18,6 +20,11 @@ pub data SlipSettings {
 
   // The least movement that a slip has to last through.
   min_seconds: NotNegative = 60.0,
+
+  // A bout of movement ends at a pause of over `max_pause_seconds`. One with less movement than
+  // `min_bout_seconds` is a twitch, and counts as rest.
+  max_pause_seconds: NotNegative = 1.0,
+  min_bout_seconds: NotNegative = 5.0,
 }
 
 pub data Slip {
@@ -38,8 +45,13 @@ pub fn find_slips(track: Track, settings: SlipSettings = SlipSettings {}) -> Lis
   rate = track.settings.samples_per_second
   min_cosine = settings.max_roll.to_radians().cos()
   samples = Samples { roll: track.roll, speed: track.speed }
+  bout = BoutLimits {
+    max_pause: settings.max_pause_seconds * rate,
+    min_size: settings.min_bout_seconds * rate,
+  }
+
   var slips = List<Slip>(), askew: Stretch? = none, next_number = 0
-  for run in windows.find_askew(samples, settings.window_seconds * rate, min_cosine) {
+  for run in windows.find_askew(samples, bout, settings.window_seconds * rate, min_cosine) {
     for window in run {
       if window.number != next_number and askew.take() is some(ended) {
         report(edit slips, ended, settings.min_seconds * rate)

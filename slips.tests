@@ -109,13 +109,36 @@ test "a slip's ends are found to within a window" (before: u8, extra: u8, after:
   expect (slip.from - from).abs() < 5 and (slip.to - to).abs() < 5
 }
 
+test "the limits on a bout are in seconds too" {
+  fast = Settings { ..usual, samples_per_second: 10.0 }
+  (size, pause) = (each(49, 50), each(10, 11))
+  track = track_of(walk(20, 90.0) + rest(pause, 90.0) + walk(size - 20, 90.0), fast)
+  brief = SlipSettings { min_seconds: 0.0 }
+  expect find_slips(track, brief).size == Int(size == 50 and pause == 10)
+  expect find_slips(track, SlipSettings { ..brief, max_pause_seconds: 2.0 }).size == Int(size == 50)
+  expect find_slips(track, SlipSettings { ..brief, min_bout_seconds: 0.0 }).size == 1
+}
+
+fn plain_moving(track: Track, settings: SlipSettings) -> List<Int> {
+  rate = track.settings.samples_per_second
+  var groups = List<List<Int>>(), last = 0
+  for i in 0..track.size() {
+    if not (track.speed[i] > 0.0) or track.roll[i].is_nan() { continue }
+    if groups.is_empty() or F64(i - last - 1) > settings.max_pause_seconds * rate {
+      groups.push([])
+    }
+
+    groups[groups.size - 1].push(i)
+    last = i
+  }
+
+  groups.filter(group => F64(group.size) >= settings.min_bout_seconds * rate).join([])
+}
+
 // The plain version looks at every sample, and judges each window as it fills.
 fn plain_slips(track: Track, settings: SlipSettings) -> List<Slip> {
   rate = track.settings.samples_per_second
-  moving = List
-    .filled_by(track.size(), i => i)
-    .filter(i => { track.speed[i] > 0.0 and not track.roll[i].is_nan() })
-
+  moving = plain_moving(track, settings)
   var stretches = List<Stretch>(), window = List<Int>(), was_askew = false
   for n, sample in moving {
     window.push(sample)
@@ -166,7 +189,14 @@ fn any_bouts(seed: u64, count: Size) -> Track {
 fn compare_with_plain(track: Track) {
   for window_seconds in [1e-300, 2.5, 125.0, 1024.0, 3000.0, F64.max_value()] {
     for max_roll in [0.001, 30.0, 179.99] {
-      settings = SlipSettings { max_roll, window_seconds, min_seconds: 2.0 }
+      settings = SlipSettings { max_roll, window_seconds, min_seconds: 2.0, min_bout_seconds: 0.0 }
+      expect find_slips(track, settings) == plain_slips(track, settings)
+    }
+  }
+
+  for max_pause_seconds in [0.0, 1.0, 200.0, F64.max_value()] {
+    for min_bout_seconds in [5.0, 1500.0] {
+      settings = SlipSettings { min_seconds: 2.0, max_pause_seconds, min_bout_seconds }
       expect find_slips(track, settings) == plain_slips(track, settings)
     }
   }

@@ -5,6 +5,7 @@ import masks
 import parallel
 import cpu/simd512
 import ./angles
+import ./bouts { BoutLimits, row_size }
 import ./rules/upright
 
 pub data Samples { roll: [F32], speed: [F32] } where speed.size == roll.size
@@ -27,27 +28,43 @@ pub data Window { number: Int, sums: Stretch }
 
 // Returns, in order and in runs, the windows whose mean cosine of roll is under `min_cosine`.
 // That's low both for a collar that's askew and for one that's spinning freely. Each window but the
-// last has the fewest moving samples that's at least `min_size`.
-pub fn find_askew(samples: Samples, min_size: F64, min_cosine: F64) -> List<List<Window>> {
+// last has the fewest moving samples that's at least `min_size`. Twitches are left out.
+pub fn find_askew(
+  samples: Samples,
+  bout: BoutLimits,
+  min_size: F64,
+  min_cosine: F64,
+) -> List<List<Window>> {
   claim if upright.moves_upright(samples.roll, samples.speed, upright_limit(min_cosine)) {
     result.is_empty()
   }
 
   (count, limit) = (samples.roll.size.ceil_div(block_size), upright_limit(min_cosine))
   is_shared = count >= min_shared_blocks
-  blocks = if is_shared {
-    parallel.filled_by(count, number => survey(samples.block(number), limit))
+  var moving = List.filled(count * block_rows, u64(0)), is_suspect = List.filled(count, false)
+  if is_shared {
+    parallel.each_index(count, number => {
+      is_suspect[number] =
+        survey(samples.block(number), limit, edit moving.chunk(number, block_rows))
+    })
   } else {
-    List.filled_by(count, number => survey(samples.block(number), limit))
+    for number in 0..count {
+      is_suspect[number] =
+        survey(samples.block(number), limit, edit moving.chunk(number, block_rows))
+    }
   }
 
+  bouts.drop_twitches(edit moving, bout)
   var moving_before: List<Int> = [0]
-  for number, block in blocks { moving_before.push(moving_before[number] + block.moving) }
+  for number in 0..count {
+    in_block = moving.chunk(number, block_rows).sum(row => row.count_ones())
+    moving_before.push(moving_before[number] + in_block)
+  }
 
   // A window that's longer than all of the movement is the same as one that just holds it.
   fitted = min(min_size, F64(moving_before[count])).ceil().to_int() else panic("a NaN window")
-  search = Search { samples, moving_before, size: max(1, fitted), min_cosine }
-  runs = search.suspects(blocks)
+  search = Search { roll: samples.roll, moving, moving_before, size: max(1, fitted), min_cosine }
+  runs = search.suspects(is_suspect)
   if is_shared {
     parallel.map(runs, run => search.judge(run))
   } else {
@@ -55,7 +72,8 @@ pub fn find_askew(samples: Samples, min_size: F64, min_cosine: F64) -> List<List
   }
 }
 
-const block_size = 1024
+const block_rows = 16
+const block_size = block_rows * row_size
 
 // Fewer blocks than this are done sooner on one core than they can be shared out.
 const min_shared_blocks = 32
@@ -74,32 +92,39 @@ fn upright_limit(min_cosine: F64) -> F32 {
   if cosine < 1.0 { F32(cosine.acos().to_degrees()) } else { -1.0 }
 }
 
-// How many of a block's samples are moving, and whether any of those rolls beyond the limit.
-data Block { moving: u16, is_suspect: Bool }
-
-simd fn survey(block: Samples, limit: F32) -> Block {
-  require block.roll.size <= block_size
-  claim if upright.moves_upright(block.roll, block.speed, limit) { not result.is_suspect }
+// Sets the bits of a block's moving samples, and returns whether it's suspect, which is when any of
+// those rolls beyond the limit.
+simd fn survey(block: Samples, limit: F32, edit moving: [u64]) -> Bool {
+  require block.roll.size <= block_size, moving.size == block_rows
+  claim if upright.moves_upright(block.roll, block.speed, limit) { not result }
 
   simd512.enable()
 
   // The time goes in reading memory, so a rest's rolls are left unread.
   var stirs: u32 = 0
   for speed in block.speed { stirs |= u32(speed > 0.0) }
-  if stirs == 0 { return Block { moving: 0, is_suspect: false } }
+  if stirs == 0 { return false }
 
-  var moving: i32 = 0, leans: u32 = 0
-  for i, roll in block.roll {
-    moving += i32(is_moving(roll, block.speed[i]))
-    leans |= u32((block.speed[i] > 0.0) & (roll.abs() > limit))
+  var leans: u32 = 0
+  for i, roll in block.roll { leans |= u32((block.speed[i] > 0.0) & (roll.abs() > limit)) }
+  for at in 0..block.roll.size by row_size {
+    end = min(at + row_size, block.roll.size)
+    moving[at / row_size] = moving_mask(block.roll[at..end], block.speed[at..end])
   }
 
-  Block { moving: u16(moving), is_suspect: leans != 0 }
+  leans != 0
 }
 
-// `moving_before` has the number of moving samples before each block, and then their total. A
-// window has `size` of them.
-data Search { samples: Samples, moving_before: [Int], size: Int, min_cosine: F64 }
+inline fn moving_mask(roll: [F32], speed: [F32]) -> u64 {
+  require speed.size == roll.size, roll.size <= row_size
+
+  if roll.size == row_size { return masks.bitmask_x64(i => is_moving(roll[i], speed[i])) }
+  masks.bitmask_x64(i => i < roll.size and is_moving(roll[i], speed[i]))
+}
+
+// `moving` has a bit for each sample. `moving_before` has the number that are set before each
+// block, and then their total. A window has `size` of them.
+data Search { roll: [F32], moving: [u64], moving_before: [Int], size: Int, min_cosine: F64 }
 
 // The windows from..to, which one core judges.
 data Run { from: Int, to: Int }
@@ -108,12 +133,12 @@ data Run { from: Int, to: Int }
 const run_size = 16 * block_size
 
 // Returns the windows that have a sample in some suspect block, each in just one run.
-fn Search.suspects(self, blocks: [Block]) -> List<Run> {
-  claim if blocks.all(block => not block.is_suspect) { result.is_empty() }
+fn Search.suspects(self, is_suspect: [Bool]) -> List<Run> {
+  claim if not is_suspect.has(true) { result.is_empty() }
 
   var runs = List<Run>()
-  for number, block in blocks {
-    if not block.is_suspect { continue }
+  for number in 0..is_suspect.size {
+    if not is_suspect[number] { continue }
     from = max(@moving_before[number] / @size, runs.last()?.to else 0)
     to = @moving_before[number + 1].ceil_div(@size)
     if edit runs.last() is some(last)
@@ -128,8 +153,6 @@ fn Search.suspects(self, blocks: [Block]) -> List<Run> {
   runs
 }
 
-const row_size = 64
-
 // Returns the run's windows that are askew. Each one's sums are added in order of time.
 simd fn Search.judge(self, run: Run) -> List<Window> {
   simd512.enable()
@@ -140,10 +163,9 @@ simd fn Search.judge(self, run: Run) -> List<Window> {
   var sin = [F32(0); row_size], cos = [F32(0); row_size]
   for block in first_block..@moving_before.size - 1 {
     if @moving_before[block + 1] == @moving_before[block] { continue }
-    for at in block * block_size..min((block + 1) * block_size, @samples.roll.size) by row_size {
-      end = min(at + row_size, @samples.roll.size)
-      (roll, speed) = (@samples.roll[at..end], @samples.speed[at..end])
-      var left = moving_mask(roll, speed)
+    for at in block * block_size..min((block + 1) * block_size, @roll.size) by row_size {
+      roll = @roll[at..min(at + row_size, @roll.size)]
+      var left = @moving[at / row_size]
       for i, degrees in roll { (sin[i], cos[i]) = angles.sin_cos(degrees) }
       while left != 0 {
         i = masks.first_set_bit(left)
@@ -166,13 +188,6 @@ simd fn Search.judge(self, run: Run) -> List<Window> {
 
   @keep_if_askew(edit found, number, Stretch { from, to, moving, sines, cosines })
   found
-}
-
-inline fn moving_mask(roll: [F32], speed: [F32]) -> u64 {
-  require speed.size == roll.size, roll.size <= row_size
-
-  if roll.size == row_size { return masks.bitmask_x64(i => is_moving(roll[i], speed[i])) }
-  masks.bitmask_x64(i => i < roll.size and is_moving(roll[i], speed[i]))
 }
 
 inline fn Search.keep_if_askew(self, edit found: List<Window>, number: Int, sums: Stretch) {
