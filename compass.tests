@@ -92,6 +92,12 @@ test "junk doesn't make up for the directions that a level turn misses" {
   expect calibrate_from(edit rng, directions, 0.005) fails :too_few_directions
 }
 
+test "nor does junk that's all within 10% of the field's strength" {
+  var rng = random.new(each(0..4))
+  directions = level_turns(20_000) + junk(edit rng, each(60, 180, 600), 0.1)
+  expect calibrate_from(edit rng, directions, 0.005) fails :too_few_directions
+}
+
 test "junk doesn't fill a hole" (seed: u32) {
   var rng = random.new(seed)
   hole = any_axes(edit rng).x
