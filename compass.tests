@@ -107,6 +107,26 @@ test "junk doesn't fill a hole" (seed: u32) {
   expect calibrate_from(edit rng, rest + filling, 0.0) fails :too_few_directions
 }
 
+test "readings that are twice as far off as the limit on scatter never cover a gap" (seed: u32) {
+  var rng = random.new(seed)
+  axes = any_axes(edit rng)
+  good = match each(0..3) {
+    0 => circle(axes.x, 10.0 + 80.0 * rng.float())
+    1 => circle(axes.x, 90.0) + circle(axes.y, 90.0)
+    else => anywhere(edit rng, 2000).filter(d => d.dot(axes.x) < 0.5)
+  }
+
+  spread = each(0.02, 0.1)
+  bad = anywhere(edit rng, 100 + rng.below(100)).map(d => {
+    miss = 0.06 + spread * rng.float()
+    d * if rng.chance(0.5) { 1.0 + miss } else { 1.0 - miss }
+  })
+
+  // Circles leave the fit free to follow the junk, and if it goes too far the reason is :poor_fit.
+  directions = List.filled_by(5000, i => good[i % good.size]) + bad
+  expect calibrate_from(edit rng, directions, 0.002) fails :too_few_directions | :poor_fit
+}
+
 test "a little junk doesn't spoil readings that cover the sphere" (seed: u32) {
   var rng = random.new(seed)
 

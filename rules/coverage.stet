@@ -42,7 +42,7 @@ pub spec fn covers_sphere(fields: [Vec3<F64>], max_scatter: F64) -> Bool {
 pub spec fn is_covered(target: Vec3<F64>, fields: [Vec3<F64>], max_scatter: F64) -> Bool {
   opaque
   near = fields_near(target, fields)
-  2 * near.count(field => (field.length() - 1.0).abs() <= 3.0 * max_scatter) > near.size
+  2 * near.count(field => (field.length() - 1.0).abs() <= 1.5 * max_scatter) > near.size
 }
 
 pub spec fn fields_near(target: Vec3<F64>, fields: [Vec3<F64>]) -> [Vec3<F64>] {
