@@ -5,7 +5,7 @@ SPEC.md is a short brief, so these were decided without the owner.
 
 - **Which fixes are accepted?** The largest set that the animal could have travelled through at its top speed.
 - **What is an implausible field?** One whose calibrated strength is over 15% off, or whose dip is over 10° off if the caller gives the site's dip.
-- **How few directions are too few?** Some direction has no readings within 38° of it, or no more on the sphere than off it. A reading is on the sphere if its calibrated strength is within three times `max_scatter` (so 9%) of the field's.
+- **How few directions are too few?** Some direction has no readings within 38° of it, or no more on the sphere than off it. A reading is on the sphere if its calibrated strength is within 1.5 times `max_scatter` (so 4.5%) of the field's.
 - **What is the tolerance for angles?** 0.01°.
 - **What does "slipped around" mean?** Turned around the neck: rolled by over 30° through a minute of movement.
 

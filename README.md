@@ -71,7 +71,7 @@ The claims are on the calls that you make, in collar.stet and track.stet, and in
 
 ## What's checked on every call
 The proofs show that these checks can't be skipped.
-- A calibration is only returned if its scatter is within your limit, and each of 2,000 directions around the sphere has readings within 38° of it, most of which are on the sphere. It's also proved that finite readings are accepted if their fit passes that and `max_stretch`, and that one sample of three full turns does. The fit itself is otherwise only tested.
+- A calibration is only returned if its scatter is within your limit, and each of 2,000 directions around the sphere has readings within 38° of it, most of which are within 1.5 times that limit of the sphere. It's also proved that finite readings are accepted if their fit passes that and `max_stretch`, and that one sample of three full turns does. The fit itself is otherwise only tested.
 - The path doesn't jump, even to reach a fix. Along each axis, no step is longer than 2.001 times the distance walked in it, plus an even share of the way between the fixes on either side, plus rounding. That's 1.1 map units, and one more for each million samples in the stretch. A jump would be a bug, and panics, unless the map's units are too small for the steps (NOTES.md).
 
 ## What's only tested

@@ -148,9 +148,10 @@ fn directions_of(fields: [Vec3<F64>]) -> List<Vec3<F64>> {
   fields.map(field => field.normalize_or_zero())
 }
 
-// Noise that's within `max_scatter` seldom goes three times as far.
+// Most noise that's within `max_scatter` stays this close, and most junk that's well beyond it
+// doesn't.
 fn is_on_sphere(field: Vec3<F64>, limits: FitLimits) -> Bool {
-  (field.length() - 1.0).abs() <= 3.0 * limits.max_scatter
+  (field.length() - 1.0).abs() <= 1.5 * limits.max_scatter
 }
 
 fn outnumber_everywhere(good: [Vec3<F64>], stray: [Vec3<F64>]) -> Bool {
