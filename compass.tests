@@ -136,6 +136,13 @@ test "a little junk doesn't spoil readings that cover the sphere" (seed: u32) {
   expect worst_error(edit rng, calibration) < 0.02
 }
 
+test "one spike that's too small to get a tumble refused doesn't bend its fit" {
+  var rng = random.new(1)
+  directions = anywhere(edit rng, 7500) + [vec3(1.8, 0.0, -2.4)]
+  calibration = calibrate_from(edit rng, directions, 0.005)
+  expect worst_error(edit rng, calibration) < 0.001
+}
+
 test "junk that takes the scatter over its limit gets a calibration refused" {
   var rng = random.new(1_694_614_539)
   directions = anywhere(edit rng, 2000) + junk(edit rng, 10, 0.5)
