@@ -143,6 +143,21 @@ test "one spike that's too small to get a tumble refused doesn't bend its fit" {
   expect worst_error(edit rng, calibration) < 0.001
 }
 
+test "as much junk as the limit on scatter allows never costs any accuracy" (seed: u32) {
+  var rng = random.new(seed)
+  good = anywhere(edit rng, 1000 + rng.below(5000))
+
+  // Anything from one large spike to many small ones, that take the scatter to at most 2.5%.
+  room = 0.025.powi(2) * F64(good.size)
+  miss = 0.15 * (room.sqrt() / 0.15).pow(rng.float())
+  count = (room / miss.powi(2)).to_int() else panic("no room")
+  strength = if miss < 1.0 and rng.chance(0.5) { 1.0 - miss } else { 1.0 + miss }
+  scattered = anywhere(edit rng, count).map(d => d * strength)
+  bad = if rng.chance(0.5) { scattered } else { scattered.map(_ => scattered[0]) }
+  calibration = calibrate_from(edit rng, good + bad, 0.002)
+  expect worst_error(edit rng, calibration) < 0.002
+}
+
 test "junk that takes the scatter over its limit gets a calibration refused" {
   var rng = random.new(1_694_614_539)
   directions = anywhere(edit rng, 2000) + junk(edit rng, 10, 0.5)
