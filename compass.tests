@@ -59,6 +59,13 @@ test "full turns about three axes are enough, even after a long wait on the benc
   expect worst_error(edit rng, calibration) < 0.01
 }
 
+test "an hour on the bench doesn't spoil a minute's tumble" {
+  var rng = random.new(1)
+  directions = List.filled(90_000, vec3(0.0, 0.6, -0.8)) + anywhere(edit rng, 1500)
+  calibration = calibrate_from(edit rng, directions, 0.02)
+  expect worst_error(edit rng, calibration) < 0.01
+}
+
 test "one or two turns are refused" (seed: u32) {
   var rng = random.new(seed)
   axes = any_axes(edit rng)
