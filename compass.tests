@@ -66,6 +66,32 @@ test "an hour on the bench doesn't spoil a minute's tumble" {
   expect worst_error(edit rng, calibration) < 0.01
 }
 
+// A tumble, or full turns about three axes.
+fn any_cover(edit rng: Rng) -> List<Vec3<F64>> {
+  if rng.chance(0.5) { return anywhere(edit rng, 400 + rng.below(1000)) }
+  axes = any_axes(edit rng)
+  circle(axes.x, 90.0) + circle(axes.y, 90.0) + circle(axes.z, 90.0)
+}
+
+// The collar lies in one pose, or in two, or goes around and around.
+fn any_wait(edit rng: Rng, count: Size) -> List<Vec3<F64>> {
+  poses = match rng.below(3) {
+    0 => anywhere(edit rng, 1)
+    1 => anywhere(edit rng, 2)
+    else => circle(any_axes(edit rng).x, 5.0 + 85.0 * rng.float())
+  }
+
+  List.filled_by(count, i => poses[i % poses.size])
+}
+
+test "however long the collar stays in a few poses, the error is within the noise" (seed: u32) {
+  var rng = random.new(seed)
+  noise_level = 0.002 + 0.013 * rng.float()
+  directions = any_cover(edit rng) + any_wait(edit rng, rng.below(60_000))
+  calibration = calibrate_from(edit rng, directions, noise_level)
+  expect worst_error(edit rng, calibration) < 1.5 * noise_level
+}
+
 test "one or two turns are refused" (seed: u32) {
   var rng = random.new(seed)
   axes = any_axes(edit rng)
