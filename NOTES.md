@@ -20,7 +20,7 @@ SPEC.md is a short brief, so these were decided without the owner.
 
 ## Other rules
 - Calibration fails with `:poor_fit` if the readings point every way but scatter by over 3% or are stretched by over 2 to 1. `FitLimits` changes both. A noisy collar that's held still gets this failure too.
-- Calibration drops no readings from its fit, so one large spike can get it refused. Junk among readings that do cover the sphere still pulls the fit, as far as `max_scatter` allows.
+- The fit leaves out readings that are over three times `max_scatter` (so 9%) off the sphere, and takes at most 128 from each patch of it that's about 25° wide. All readings still count in the scatter and the coverage, so one large spike can get a calibration refused.
 - The 38° limit is tested at 2,000 directions, so a hole whose radius is up to 42° may pass.
 - A sample whose gravity is outside 0.25 to 4 g has no angles.
 - There's no roll within 0.57° of vertical, and no heading if cos(pitch) × cos(dip) is under 0.01.

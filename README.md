@@ -78,7 +78,7 @@ The proofs show that these checks can't be skipped.
 - Angles are within 0.01° of a plain F64 version (plain.tests), and match a simulated animal's. Within rounding of a limit, the two may disagree on whether there's an angle.
 - The path follows the headings and shares out each miss as a plain version does, and the check for jumps passes. The prover can't follow the way that positions are rounded.
 - Of two equally large sets of fixes, the shorter route wins.
-- Good readings are calibrated accurately. One or two circles of them are refused, and so is a level turn with junk readings. Every direction is within 4° of one of the 2,000.
+- Good readings are calibrated accurately, even with spikes or a long wait on the bench among them. One or two circles of them are refused, and so is a level turn with junk readings. Every direction is within 4° of one of the 2,000.
 - Speeds, finding slips, and that rests and twitches change no slip.
 - The fast loops give exactly the positions and slips that going a sample at a time does, however the work is divided.
 - Real threads give the answers that one core does (test/same_on_any_cores.sh). The proofs assume that.

@@ -7,6 +7,7 @@ import math { pi }
 import vectors { Vec3, vec3 }
 import extra/space { Mat3 }
 import ./ellipsoid
+import ./fitting
 import ./readings { Axes }
 import ./rules/coverage
 
@@ -63,7 +64,7 @@ pub fn calibrate(field: Axes, limits: FitLimits = FitLimits {}) -> Calibration {
 // Unlike those in rules/, this calls real code, since nothing is proved about the fit itself.
 pub spec fn is_acceptable(readings: [Vec3<F64>], limits: FitLimits) -> Bool {
   (every reading in readings { reading.is_finite() })
-    and ellipsoid.fit(readings) is some(fitted)
+    and fitting.fit(readings, limits.max_scatter) is some(fitted)
     and fitted.stretch <= limits.max_stretch
     and coverage.is_supported(
       Calibration { offset: fitted.center, matrix: fitted.to_sphere },
@@ -81,7 +82,7 @@ fn close_fit(points: [Vec3<F64>], limits: FitLimits) -> Calibration? {
     result is some(found) and coverage.is_supported(found, points, limits)
   }
 
-  fitted = try ellipsoid.fit(points)
+  fitted = try fitting.fit(points, limits.max_scatter)
   calibration = Calibration { offset: fitted.center, matrix: fitted.to_sphere }
   var squares = 0.0
   for at, point in points {

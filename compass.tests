@@ -227,6 +227,13 @@ test "a refusal says what was wrong" {
   expect calibrate_from(edit rng, all + [up * F64.nan()], 0.0) fails :not_finite(500)
 }
 
+test "the readings can be in any unit" {
+  var rng = random.new(1)
+  (all, unit) = (anywhere(edit rng, 500), each(1e-30, 1e-6, 1e30))
+  calibration = calibrate(Columns.of(all.map(d => sensed(d) * unit)).axes())
+  expect all.all(d => (calibration.correct(sensed(d) * unit) - d).length() < 1e-5)
+}
+
 test "a caller can allow more stretch or scatter" {
   var rng = random.new(1)
   all = anywhere(edit rng, 500)

@@ -1,0 +1,65 @@
+// Chooses the compass readings that the ellipsoid is fitted to. Least squares gives each reading a
+// say, so one spike would bend the fit, and so would the noise of a crowd of readings in one pose.
+
+import vectors { Vec3 }
+import extra/space { Mat3 }
+import ./ellipsoid { Ellipsoid }
+
+// Each fit leaves out the readings that the one before it missed. Junk may pull the first fit away
+// from some good readings, which a later one takes back.
+pub fn fit(readings: [Vec3<F64>], max_scatter: F64) -> Ellipsoid? {
+  chosen = thinned(readings, try rough_center(readings))
+  var fitted = try ellipsoid.fit(chosen)
+  for _ in 0..refits {
+    fitted = try ellipsoid.fit(chosen.filter(reading => is_close(reading, fitted, max_scatter)))
+  }
+
+  fitted
+}
+
+const refits = 4
+
+// Noise that's within `max_scatter` seldom goes three times as far.
+fn is_close(reading: Vec3<F64>, fitted: Ellipsoid, max_scatter: F64) -> Bool {
+  (fitted.to_sphere.apply(reading - fitted.center).length() - 1.0).abs() <= 3.0 * max_scatter
+}
+
+// Returns the center of the sphere that fits best. A crowd moves that far less than it moves the
+// mean, or the center of an ellipsoid.
+fn rough_center(readings: [Vec3<F64>]) -> Vec3<F64>? {
+  middle = ellipsoid.mean(readings)
+  var spread = Mat3<F64>.identity() * 0.0, skew = Vec3<F64>.zero()
+  for reading in readings {
+    offset = reading - middle
+    spread += Mat3 { x: offset * offset.x, y: offset * offset.y, z: offset * offset.z }
+    skew += offset * offset.length_squared()
+  }
+
+  middle + (try spread.inverse()).apply(skew) / 2.0
+}
+
+// This many readings average away their noise, and are too few to bend the fit.
+const max_per_cell = 128
+
+// Keeps up to `max_per_cell` readings in each cell around the center, spread over their time there.
+fn thinned(readings: [Vec3<F64>], center: Vec3<F64>) -> List<Vec3<F64>> {
+  var cells = List.filled(cell_count, List<Vec3<F64>>())
+  for reading in readings { cells[cell_of(reading - center)].push(reading) }
+  cells.flat_map(cell => {
+    kept = min(cell.size, max_per_cell)
+    List.filled_by(kept, i => cell[i * cell.size / kept])
+  })
+}
+
+// A grid of cubes cuts the unit sphere into cells that are about 25° wide.
+const grid_size = 5
+const cell_count = grid_size * grid_size * grid_size
+
+fn cell_of(offset: Vec3<F64>) -> Size {
+  direction = offset.normalize_or_zero()
+  (slab_of(direction.x) * grid_size + slab_of(direction.y)) * grid_size + slab_of(direction.z)
+}
+
+fn slab_of(coordinate: F64) -> Size {
+  ((coordinate + 1.0) / 2.0 * F64(grid_size)).to_int_clamped(0, grid_size - 1)
+}
