@@ -4,10 +4,18 @@
 SPEC.md is a short brief, so these were decided without the owner.
 
 - **Which fixes are accepted?** The largest set that the animal could have travelled through at its top speed.
+  - Should the collar's own speeds count too? At 20 m/s, a fix that's 15 km out is accepted between two that are 15 minutes from it, even if the animal lay still.
+  - What if two fixes contradict each other and nothing else decides? The earlier wins, so a wild first fix of two costs the good one, despite rule 6. The call could fail instead.
+  - Should rounding to whole units be allowed for, beyond `fix_error`? It isn't, so on a map of 100 m units, good fixes a second apart can be rejected.
 - **What is an implausible field?** One whose calibrated strength is over 15% off, or whose dip is over 10° off if the caller gives the site's dip.
 - **How few directions are too few?** Some direction has no readings within 38° of it, or no more on the sphere than off it. A reading is on the sphere if its calibrated strength is within 1.5 times `max_scatter` (so 4.5%) of the field's.
+  - Should a few large spikes be forgiven? The fit ignores them, but one of 4 times the field's strength gets 7,500 good readings refused.
+  - Should a disturbance of under 9% be caught? If a tenth of the readings are 8% too strong, all in one pose, they're accepted and turn headings by up to 3°.
 - **What is the tolerance for angles?** 0.01°.
 - **What does "slipped around" mean?** Turned around the neck: rolled by over 30° through a minute of movement.
+  - What's only a twitch? A bout with under 5 seconds of movement. So an animal that only ever darts is never judged, and one that scratches on its side for a minute, in longer bouts, has a slip.
+  - Should steep postures be left out? Roll swings widely near the vertical, so an animal that climbs, or grazes with its collar 80° down, can get a false slip.
+  - Does a collar turn about the animal's forward axis, or its own? The first is assumed. On a neck that rises at 60°, a slip of 70° or 180° isn't flagged. At 30°, a slip of 70° is flagged, but turns headings by 29°.
 
 ## Rules that must always hold
 1. My path passes exactly through every accepted fix, in whole map units.

@@ -71,7 +71,7 @@ The claims are on the calls that you make, in collar.stet and track.stet, and in
 
 ## What's checked on every call
 The proofs show that these checks can't be skipped.
-- A calibration is only returned if its scatter is within your limit, and each of 2,000 directions around the sphere has readings within 38° of it, most of which are within 1.5 times that limit of the sphere. It's also proved that finite readings are accepted if their fit passes that and `max_stretch`, and that one sample of three full turns does. The fit itself is otherwise only tested.
+- A calibration is only returned if its scatter is within your limit, and each of 2,000 directions around the sphere has readings within 38° of it, most of which are within 1.5 times that limit of the sphere. It's also proved that finite readings are accepted if their fit passes that and `max_stretch`, and that one sample of three full turns does. The fit itself is otherwise only tested, and these checks alone would let through one that's several degrees out.
 - The path doesn't jump, even to reach a fix. Along each axis, no step is longer than 2.001 times the distance walked in it, plus an even share of the way between the fixes on either side, plus rounding. That's 1.1 map units, and one more for each million samples in the stretch. A jump would be a bug, and panics, unless the map's units are too small for the steps (NOTES.md).
 
 ## What's only tested
@@ -88,7 +88,7 @@ All of the test data is simulated. Indexes and sums that aren't proved are check
 ## Speed
     stet build test/study.stet -o tmp/study && tmp/study
 
-That takes six collars through the package, each with 30 days at 25 Hz (65 million samples) that are added an hour at a time. On four cores with AVX-512 they take about 1.4 s in all: posture is 2.4 ns a sample, the path 0.9 and slips 0.2. Much of that is the system supplying fresh memory, so it varies from run to run. On one core it's about 4 s, and AVX2 is nearly as fast as AVX-512. test/long_recording.stet runs a year at 10 Hz in 1.5 to 4 s.
+That takes six collars through the package, each with 30 days at 25 Hz (65 million samples) that are added an hour at a time. On four cores with AVX-512 they take about 1.5 s in all: posture is 2.4 ns a sample, the path 0.9 and slips 0.25. Much of that is the system supplying fresh memory, so it varies from run to run. On one core it's about 4 s, and AVX2 is nearly as fast as AVX-512. test/long_recording.stet runs a year at 10 Hz in 1.5 to 4 s.
 
 `add`, `sketch_path` and `find_slips` share large inputs among the cores, and give the same answers on any number of them. `STET_CORES` sets a limit. A batch of under 8,192 samples stays on one core, and so does each stretch between two fixes.
 
@@ -96,4 +96,6 @@ The check for jumps is a few percent of the path's time, or about a fifth if ste
 
 A track keeps 16 bytes a sample and a path 8, and readings can be dropped once they're added.
 
-Screening 100,000 fixes takes about 0.1 s. If nearly all of them contradict each other, the time is quadratic, and 100,000 take 12 s.
+Screening 100,000 fixes takes about 0.1 s. Each wild one is compared with all the fixes that it couldn't have come from, so the time can be quadratic. For 100,000 that are a second apart, it's 2 s if a tenth are at (0, 0), 4 s if the map's origin shifts halfway, and 12 s if nearly all contradict each other.
+
+Calibrating from a tumble takes a few milliseconds. A wait before it adds up to 5 µs a reading, or 12 s for a day at 25 Hz.

@@ -14,7 +14,8 @@ import ./track { Track }
 pub data MapSettings {
   units_per_meter: Positive = 1.0,
 
-  // How many meters a good fix may be from where the animal really was.
+  // How many meters a good fix may be from where the animal really was. On a coarse map, include
+  // its rounding to whole units.
   fix_error: NotNegative = 50.0,
 }
 
