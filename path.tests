@@ -51,6 +51,15 @@ test "a fix is too far once it's beyond the top speed and both fixes' errors" {
   expect path.rejected == [Rejection { fix: far, reason: :too_far }] and path.north[8] == 0
 }
 
+test "a sleeping animal doesn't travel 15 km to a wild fix and back" {
+  wild = fix_at(900, 15_000, 0)
+  given = [fix_at(0, 0, 0), wild, fix_at(1800, 10, 0)]
+  track = track_of(List.filled(1801, resting))
+  path = sketch(track, given)
+  expect path.rejected == [Rejection { fix: wild, reason: :too_far }]
+  expect path.east.all(east => 0 <= east <= 10)
+}
+
 test "a path needs a fix, and has to fit on the map" {
   track = track_of([eastward, eastward])
   expect sketch(track, []) fails :no_fix
