@@ -75,12 +75,13 @@ pub fn calibrate(field: Axes, limits: FitLimits = FitLimits {}) -> Calibration
 pub fn sketch_path(measured: Track, given: [Fix], map: MapSettings = MapSettings {}) -> Path
     fails PathError {
   spec count = measured.pitch.size
-  spec reach = route.reach(measured.settings, map.units_per_meter, map.fix_error)
+  spec reach = route.reach(measured, map)
 
   // There's a position for each sample. Path's own claim puts the accepted fixes among them.
   claim if succeeds { result.east.size == count and result.north.size == count }
 
-  // The animal could have visited the accepted fixes in turn, and no larger set of those given.
+  // Going by its collar's speeds, the animal could have visited the accepted fixes in turn, and no
+  // larger set of those given.
   claim if succeeds { route.is_route(result.accepted, given, count, reach) }
   claim if succeeds { route.is_longest(result.accepted, given, count, reach) }
 

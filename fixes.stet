@@ -2,6 +2,7 @@
 
 part proofs/fixes
 
+import ./allowance { Reach }
 import ./rules/route as rules
 
 // A position in whole map units, and the sample at which it was taken.
@@ -17,12 +18,10 @@ pub data Rejection { fix: Fix, reason: Reason }
 // Each fix is in one of these lists, which are both in order of time.
 pub data Screened { accepted: List<Fix>, rejected: List<Rejection> }
 
-// How far apart two fixes may be, in map units.
-pub data Reach { per_sample: F64, slack: F64 }
-
 // Accepts as many fixes as the animal could have visited in turn. Testing each one against the last
 // would be simpler, but a wild first fix would then cost all the good ones after it.
 pub fn screen(fixes: [Fix], sample_count: Size, reach: Reach) -> Screened {
+  require sample_count <= reach.speed.size
   claim rules.is_route(result.accepted, fixes, sample_count, reach)
   claim rules.is_longest(result.accepted, fixes, sample_count, reach)
   claim rules.lists_each(fixes, result.accepted, result.rejected)
@@ -45,7 +44,7 @@ fn Route.beats(self, other: Route) -> Bool {
 }
 
 fn longest_route(fixes: [Fix], reach: Reach) -> List<Fix> {
-  proved require is_in_order(fixes), every fix in fixes { fix.sample >= 0 }
+  proved require is_in_order(fixes), every fix in fixes { 0 <= fix.sample < reach.speed.size }
   claim rules.can_visit(result, reach) and every fix in result { fixes.has(fix) }
   claim every other: List<Fix> {
     if rules.can_visit(other, reach) and (every fix in other { fixes.has(fix) }) {

@@ -1,4 +1,14 @@
-const reach = Reach { per_sample: 2.0, slack: 1.0 }
+// With no speeds, each sample allows 2 units.
+const no_speeds = [F32.nan(); 50]
+
+const reach = Reach {
+  speed: no_speeds,
+  creep_speed: 0.25,
+  speed_margin: 4.0,
+  scale: 1.0,
+  per_sample: 2.0,
+  slack: 1.0,
+}
 
 fn fix_at(sample: Int, east: i32) -> Fix { Fix { sample, east, north: 0 } }
 

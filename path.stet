@@ -4,7 +4,8 @@ part proofs/path
 
 import parallel
 import vectors { Vec2, vec2 }
-import ./fixes { Fix, Reach, Rejection }
+import ./fixes { Fix, Rejection }
+import ./allowance { Reach }
 import ./rules/pace
 import ./rules/route
 import ./settings { NotNegative, Positive }
@@ -17,6 +18,12 @@ pub data MapSettings {
   // How many meters a good fix may be from where the animal really was. On a coarse map, include
   // its rounding to whole units.
   fix_error: NotNegative = 50.0,
+
+  // Between two fixes, a sample allows `creep_speed`, in meters a second, plus `speed_margin` times
+  // its own speed, up to the top speed. With a margin of none, each sample allows the top speed,
+  // which suits an animal that's carried or drifts.
+  creep_speed: NotNegative = 0.25,
+  speed_margin: NotNegative? = 4.0,
 }
 
 // A position for each sample, and what became of each fix. The fixes are in order of time.
@@ -50,7 +57,7 @@ pub PathError is Shown {
 pub fn sketch(track: Track, given: [Fix], map: MapSettings = MapSettings {}) -> Path
     fails PathError {
   spec count = track.pitch.size
-  spec limit = route.reach(track.settings, map.units_per_meter, map.fix_error)
+  spec limit = route.reach(track, map)
   claim if succeeds { result.east.size == count }
   claim if succeeds { route.is_route(result.accepted, given, count, limit) }
   claim if succeeds { route.is_longest(result.accepted, given, count, limit) }
@@ -72,6 +79,10 @@ pub fn sketch(track: Track, given: [Fix], map: MapSettings = MapSettings {}) -> 
 
   scale = map.units_per_meter / track.settings.samples_per_second
   reach = Reach {
+    speed: track.speed,
+    creep_speed: map.creep_speed,
+    speed_margin: map.speed_margin,
+    scale,
     per_sample: track.settings.gait.top_speed * scale,
     slack: 2.0 * map.fix_error * map.units_per_meter,
   }

@@ -1,5 +1,5 @@
 import random { Rng }
-import ./settings { Settings }
+import ./settings { Gait, NotNegative, Settings }
 import ./stepwise
 import ./world { Truth, track_of, usual }
 
@@ -58,6 +58,78 @@ test "a sleeping animal doesn't travel 15 km to a wild fix and back" {
   path = sketch(track, given)
   expect path.rejected == [Rejection { fix: wild, reason: :too_far }]
   expect path.east.all(east => 0 <= east <= 10)
+}
+
+fn pick(edit rng: Rng, choices: [F64]) -> F64 { rng.choice(choices) else panic("no choices") }
+
+// The map units by which fixes at these two samples may be apart.
+fn plain_reach(track: Track, map: MapSettings, from: Int, to: Int) -> F64 {
+  top = track.settings.gait.top_speed
+  var meters = 2.0 * map.fix_error
+  for sample in from..to {
+    allowed = match (map.speed_margin, track.at(sample).speed) {
+      (some(margin), some(speed)) => min(map.creep_speed + margin * F64(speed), top)
+      else => top
+    }
+
+    meters += allowed / track.settings.samples_per_second
+  }
+
+  meters * map.units_per_meter
+}
+
+fn is_possible(stops: [Fix], track: Track, map: MapSettings, rounding: F64) -> Bool {
+  every i in 1..stops.size {
+    (a, b) = (stops[i - 1], stops[i])
+    a.sample < b.sample
+      and (position(b) - position(a)).length()
+        <= plain_reach(track, map, a.sample, b.sample) + rounding
+  }
+}
+
+// Spells of rest, walking, running and lost readings, with or without headings.
+fn any_spells(edit rng: Rng) -> Track {
+  var truths = List<Truth>()
+  for _ in 0..6 {
+    effort = pick(edit rng, [0.0, 0.0, 0.0, 0.06, 0.25, 2.0, F64.nan()])
+    truth = Truth { heading: 360.0 * rng.float(), effort, strength: pick(edit rng, [1.0, 2.0]) }
+    truths += List.filled(1 + rng.below(if rng.chance(0.1) { 2500 } else { 60 }), truth)
+  }
+
+  gait = Gait { top_speed: pick(edit rng, [0.1, 3.0, 20.0, 20.0, F64.max_value()]) }
+  track_of(truths, Settings { ..usual, gait, samples_per_second: pick(edit rng, [0.5, 1.0, 25.0]) })
+}
+
+test "the collar's speeds allow the accepted fixes, and no larger set" (seed: u64) {
+  var rng = random.new(seed)
+  track = any_spells(edit rng)
+  margin: NotNegative? = if rng.chance(0.2) { none } else { pick(edit rng, [0.0, 1.1, 4.0]) }
+  map = MapSettings {
+    units_per_meter: pick(edit rng, [0.1, 1.0, 100.0]),
+    fix_error: pick(edit rng, [0.0, 3.0, 50.0]),
+    creep_speed: pick(edit rng, [0.0, 0.25, 1.3]),
+    speed_margin: margin,
+  }
+
+  // Most fixes are just within reach of an earlier one, or just beyond it.
+  var given = List<Fix>()
+  for sample in List.filled_by(6, _ => rng.below(track.size())).sorted() {
+    from = rng.choice(given) else fix_at(0, 0, 0)
+    reach = min(plain_reach(track, map, from.sample, sample), 1e7)
+    hop = (reach * pick(edit rng, [0.5, 1.0, 1.0, -1.0, 3.0])).to_int() else panic("no reach")
+    given.push(fix_at(sample, i32(from.east + hop + rng.below(2)), 0))
+  }
+
+  accepted = sketch(track, given, map).accepted
+  expect is_possible(accepted, track, map, 0.01)
+  for choice in 0..1 << given.size {
+    var stops = List<Fix>()
+    for i, fix in given {
+      if ((choice >> i) & 1) == 1 { stops.push(fix) }
+    }
+
+    expect stops.size <= accepted.size or not is_possible(stops, track, map, -1e-6)
+  }
 }
 
 test "a path needs a fix, and has to fit on the map" {
