@@ -3,8 +3,7 @@
 ## Open questions
 SPEC.md is a short brief, so these were decided without the owner.
 
-- **Which fixes are accepted?** The largest set that the animal could have travelled through at its top speed.
-  - Should the collar's own speeds count too? At 20 m/s, a fix that's 15 km out is accepted between two that are 15 minutes from it, even if the animal lay still.
+- **Which fixes are accepted?** The largest set that the animal could have travelled through.
   - What if two fixes contradict each other and nothing else decides? The earlier wins, so a wild first fix of two costs the good one, despite rule 6. The call could fail instead.
   - Should rounding to whole units be allowed for, beyond `fix_error`? It isn't, so on a map of 100 m units, good fixes a second apart can be rejected.
 - **What is an implausible field?** One whose calibrated strength is over 15% off, or whose dip is over 10° off if the caller gives the site's dip.
@@ -25,6 +24,7 @@ SPEC.md is a short brief, so these were decided without the owner.
 5. The angles that I get are within 0.01° of the plain version's.
 6. No fix is dropped without my being told, and one wild fix doesn't cost me the good ones.
 7. An animal that lies on its side, twitching or not, isn't mistaken for a slipped collar.
+8. The animal could have visited my accepted fixes in turn, going by its collar's speeds, and no larger set of my fixes is like that.
 
 ## Other rules
 - Calibration fails with `:poor_fit` if the readings point every way but scatter by over 3% or are stretched by over 2 to 1. `FitLimits` changes both. A noisy collar that's held still gets this failure too.
@@ -37,7 +37,8 @@ SPEC.md is a short brief, so these were decided without the owner.
 - Between two fixes, the amount by which the steps miss is shared out by distance walked, with or without a heading. No step takes more than its own distance, and the rest is spread evenly over time.
 - If the map's units are so small that steps average over 1,000 of them, and rounding makes the path jump, it fails with `:off_map`.
 - Before the first fix and after the last, the steps aren't corrected.
-- Two fixes can both be accepted if they're at different samples, and no further apart than the top speed allows plus twice `fix_error` (50 m). Of two equally large sets of fixes, the one with the shorter route wins, and then the earlier.
+- Two fixes can both be accepted if they're at different samples, and no further apart than the samples from the earlier up to, but not including, the later allow, plus twice `fix_error` (50 m). Of two equally large sets of fixes, the one with the shorter route wins, and then the earlier.
+- A sample allows `creep_speed` (0.25 m/s) plus `speed_margin` (4) times its speed, but never more than the top speed. It allows the top speed if it has no speed, or if `speed_margin` is none. Headings play no part.
 - Slips are judged 5 seconds of movement at a time, by the mean cosine of the roll, so a spinning collar counts too. Rests are ignored, and a slip can span one. `SlipSettings` changes the limits.
 - A twitch counts as rest when slips are judged. It's a bout with under 5 seconds of movement, where a pause of over a second ends a bout.
 - A slip is only reported. It changes no angle or position.

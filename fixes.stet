@@ -52,6 +52,7 @@ fn longest_route(fixes: [Fix], reach: Reach) -> List<Fix> {
     }
   }
 
+  odometer = reach.odometer(fixes.map(fix => fix.sample))
   var routes = List<Route>(), best_so_far = List<Size>()
   for at, fix in fixes {
     invariant routes.size == at and best_so_far.size == at
@@ -71,9 +72,10 @@ fn longest_route(fixes: [Fix], reach: Reach) -> List<Fix> {
       if routes[best_so_far[from]].stops + 1 < route.stops { break }
 
       hop = distance(fixes[from], fix)
-      if not (hop <= reach.per_sample * F64(fix.sample - fixes[from].sample) + reach.slack) {
-        continue
-      }
+
+      // The top speed rules out most wild fixes, and is the quicker test.
+      if not (hop <= reach.at_top_speed(fix.sample - fixes[from].sample)) { continue }
+      if not (hop <= reach.over(odometer[at] - odometer[from])) { continue }
 
       longer = Route {
         stops: routes[from].stops + 1,

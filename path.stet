@@ -5,7 +5,7 @@ part proofs/path
 import parallel
 import vectors { Vec2, vec2 }
 import ./fixes { Fix, Rejection }
-import ./allowance { Reach }
+import ./allowance { Reach, beyond_map }
 import ./rules/pace
 import ./rules/route
 import ./settings { NotNegative, Positive }
@@ -83,7 +83,7 @@ pub fn sketch(track: Track, given: [Fix], map: MapSettings = MapSettings {}) -> 
     creep_speed: map.creep_speed,
     speed_margin: map.speed_margin,
     scale,
-    per_sample: track.settings.gait.top_speed * scale,
+    per_sample: min(track.settings.gait.top_speed * scale, beyond_map),
     slack: 2.0 * map.fix_error * map.units_per_meter,
   }
 

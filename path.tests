@@ -42,9 +42,9 @@ test "an implausible field doesn't steer the path" {
   expect path.east == [0, 1, 1, 1, 2] and path.north == [0, 0, 0, 0, 0]
 }
 
-test "a fix is too far once it's beyond the top speed and both fixes' errors" {
+test "with no margin, a fix is too far once it's beyond the top speed and both fixes' errors" {
   track = track_of(List.filled(9, resting), Settings { ..usual, samples_per_second: 4.0 })
-  map = MapSettings { units_per_meter: 10.0, fix_error: 5.0 }
+  map = MapSettings { units_per_meter: 10.0, fix_error: 5.0, speed_margin: none }
   expect sketch(track, [fix_at(0, 0, 0), fix_at(8, 300, 400)], map).rejected == []
   far = fix_at(8, 300, 401)
   path = sketch(track, [fix_at(0, 0, 0), far], map)
@@ -58,6 +58,52 @@ test "a sleeping animal doesn't travel 15 km to a wild fix and back" {
   path = sketch(track, given)
   expect path.rejected == [Rejection { fix: wild, reason: :too_far }]
   expect path.east.all(east => 0 <= east <= 10)
+  expect sketch(track, given, MapSettings { speed_margin: none }).accepted == given
+}
+
+// Returns what's rejected of a fix at the origin and a later one.
+fn rejected_east(
+  track: Track,
+  sample: Int,
+  east: i32,
+  map: MapSettings = MapSettings {},
+) -> List<i32> {
+  given = [fix_at(0, 0, 0), fix_at(sample, east, 0)]
+  sketch(track, given, map).rejected.map(rejection => rejection.fix.east)
+}
+
+test "an animal at rest may creep, at any sample rate and in any unit" {
+  rate = each(1, 10, 25)
+  track = track_of(List.filled(1800 * rate + 1, resting), Settings {
+    ..usual,
+    samples_per_second: F64(rate),
+  })
+
+  expect rejected_east(track, 900 * rate, 324) == [] and rejected_east(track, 900 * rate, 325) == []
+  expect rejected_east(track, 900 * rate, 326) == [326]
+  fine = MapSettings { units_per_meter: 10.0 }
+  expect rejected_east(track, 900 * rate, 3240, fine) == []
+  expect rejected_east(track, 900 * rate, 3260, fine) == [3260]
+}
+
+test "a sample allows four times its speed, up to the top speed, whatever its heading" {
+  (effort, near) = each((0.25, i32(4340)), (F64.nan(), i32(20_090)), (2.0, i32(20_090)))
+  track = track_of(List.filled(1001, Truth { effort, strength: each(1.0, 2.0) }))
+  expect rejected_east(track, 1000, near) == []
+  expect rejected_east(track, 1000, near + 20) == [near + 20]
+}
+
+test "the earlier fix's own sample counts, and the later one's doesn't" {
+  (running, exact) = (Truth { effort: 2.0 }, MapSettings { fix_error: 0.0 })
+  expect rejected_east(track_of([running, resting]), 1, 20, exact) == []
+  expect rejected_east(track_of([resting, running]), 1, 1, exact) == [1]
+}
+
+test "a lost reading with no limit on speed doesn't upset the fixes after it" {
+  unlimited = Settings { ..usual, gait: Gait { top_speed: F64.max_value() } }
+  track = track_of([Truth { effort: F64.nan() }] + List.filled(1801, resting), unlimited)
+  good = [fix_at(0, -2_000_000_000, 0), fix_at(1, 0, 0), fix_at(1801, 540, 0)]
+  expect sketch(track, good + [fix_at(900, 0, 15_000)]).accepted == good
 }
 
 fn pick(edit rng: Rng, choices: [F64]) -> F64 { rng.choice(choices) else panic("no choices") }
@@ -157,7 +203,8 @@ fn any_outing(seed: u64, min_size: Size = 1) -> (Track, List<Fix>) {
   (track_of(truths), given)
 }
 
-const centimeters = MapSettings { units_per_meter: 100.0 }
+// With no margin, even a fix that's far from where the steps lead has to be reached.
+const centimeters = MapSettings { units_per_meter: 100.0, speed_margin: none }
 
 fn point(path: Path, sample: Int) -> Vec2<F64> {
   vec2(F64(path.east[sample]), F64(path.north[sample]))
@@ -291,8 +338,10 @@ test "the check for jumps refuses no path that fits on the map" (seed: u64) {
 test "steps that are too long to place are refused, and never panic" (seed: u64) {
   var rng = random.new(seed)
   (track, given) = any_straight_outing(edit rng, each(i32(3), i32(2_000_000_000)))
+  speed_margin: NotNegative? = each(none, 4.0)
   for units_per_meter in [1e5, 1e7, 1e9, 1e17, 1e300, F64.max_value()] {
-    _ = sketch(track, given, MapSettings { units_per_meter }) catch :off_map { continue }
+    map = MapSettings { units_per_meter, speed_margin }
+    _ = sketch(track, given, map) catch :off_map { continue }
   }
 }
 

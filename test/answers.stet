@@ -13,16 +13,26 @@ fn main() {
 
   for spacing in [7, 9000, 1_000_003] {
     fixes = List.filled_by(last / spacing + 1, n => fix_at(n * spacing, i32(n % 40)))
-    for units_per_meter in [1.0, 1000.0] { print_path(track, fixes, units_per_meter) }
+    for units_per_meter in [1.0, 1000.0] {
+      print_path(track, fixes, MapSettings { units_per_meter })
+    }
   }
 
+  // The collar's speeds rule out some of these.
+  print_path(
+    track,
+    List.filled_by(last / 9000, n => fix_at(n * 9000, i32(n * n % 7 * 500))),
+    MapSettings {},
+  )
+
   // One leg crosses nearly all of the map, where its sums round the most.
-  print_path(track, [fix_at(0, -2_000_000_000), fix_at(last, 2_000_000_000)], 1000.0)
+  carried = MapSettings { units_per_meter: 1000.0, speed_margin: none }
+  print_path(track, [fix_at(0, -2_000_000_000), fix_at(last, 2_000_000_000)], carried)
 
   // Only the first core's share leaves the map, and then only the last one's.
   edge = i32.max_value()
-  print_path(track, [fix_at(last / 2, edge), fix_at(last, 0)], 1000.0)
-  print_path(track, [fix_at(0, 0), fix_at(last / 2, edge)], 1000.0)
+  print_path(track, [fix_at(last / 2, edge), fix_at(last, 0)], carried)
+  print_path(track, [fix_at(0, 0), fix_at(last / 2, edge)], carried)
 
   for max_roll in [1.0, 5.6, 30.0] {
     for window_seconds in [0.1, 5.0, 2000.0] {
@@ -54,8 +64,8 @@ fn measure() -> Track {
 
 fn fix_at(sample: Int, east: i32) -> Fix { Fix { sample, east, north: east / 3 } }
 
-fn print_path(track: Track, fixes: [Fix], units_per_meter: collar.Positive) {
-  path = collar.sketch_path(track, fixes, MapSettings { units_per_meter }) catch e {
+fn print_path(track: Track, fixes: [Fix], map: MapSettings) {
+  path = collar.sketch_path(track, fixes, map) catch e {
     Console.print("no path: {e}")
     return
   }

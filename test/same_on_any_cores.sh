@@ -14,7 +14,7 @@ trap 'rm -rf "$work"' EXIT
 stet build test/answers.stet -o "$work/answers"
 
 STET_CORES=1 "$work/answers" > "$work/one"
-test "$(grep -c '^path through' "$work/one")" -eq 7
+test "$(grep -c '^path through' "$work/one")" -eq 8
 test "$(grep -c '^no path' "$work/one")" -eq 2
 
 for cores in 2 3 4 256; do
