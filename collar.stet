@@ -54,6 +54,7 @@ pub type Declination = settings.Declination
 pub type Dip = settings.Dip
 pub type Degrees = mounting.Degrees
 pub type RollLimit = slips.RollLimit
+pub type NeckPitch = slips.NeckPitch
 
 // Works out a calibration from compass readings, in any unit, that were taken while the collar was
 // turned every way. It's refused if they cover too few directions.

@@ -9,6 +9,7 @@ import ./track { Track }
 import ./windows { Samples, Stretch }
 
 pub type RollLimit = F64 where 0.0 < it < 180.0
+pub type NeckPitch = F64 where -90.0 <= it <= 90.0
 
 pub data SlipSettings {
   // The most degrees that an animal rolls, on average, as it moves.
@@ -25,6 +26,10 @@ pub data SlipSettings {
   // `min_bout_seconds` is a twitch, and counts as rest.
   max_pause_seconds: NotNegative = 1.0,
   min_bout_seconds: NotNegative = 5.0,
+
+  // The degrees by which the neck rises above the animal's forward axis. A collar turns about the
+  // neck, so that's the axis of every roll here.
+  neck_pitch: NeckPitch = 0.0,
 }
 
 pub data Slip {

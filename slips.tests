@@ -1,7 +1,9 @@
 import random
+import vectors { Vec3, vec3 }
 import ./angles
+import ./mounting { Mounting }
 import ./settings { Settings }
-import ./world { Truth, track_of, usual }
+import ./world { Sample, Truth, add_samples, sense, track_of, usual }
 
 // The usual collar takes one sample a second.
 fn walk(samples: Size, roll: F64 = 0.0) -> List<Truth> { List.filled(samples, Truth { roll }) }
@@ -117,6 +119,27 @@ test "the limits on a bout are in seconds too" {
   expect find_slips(track, brief).size == Int(size == 50 and pause == 10)
   expect find_slips(track, SlipSettings { ..brief, max_pause_seconds: 2.0 }).size == Int(size == 50)
   expect find_slips(track, SlipSettings { ..brief, min_bout_seconds: 0.0 }).size == 1
+}
+
+// Two minutes of walking, with a collar that sits on a neck that rises at 60°.
+fn on_rising_neck(gravity: Vec3<F64>) -> Track {
+  mounting = Mounting { pitch: 60.0 }
+  var track = Track.new(Settings { ..usual, samples_per_second: 10.0, mounting })
+  add_samples(edit track, List.filled(1200, Sample { ..sense(Truth {}), gravity }))
+  track
+}
+
+test "a slip is found on a neck that rises" {
+  turned = on_rising_neck(vec3(0.866, 0.470, 0.171))
+  upside_down = on_rising_neck(vec3(0.866, 0.0, -0.5))
+  straight = on_rising_neck(vec3(0.866, 0.0, 0.5))
+  rising = SlipSettings { neck_pitch: 60.0 }
+  expect find_slips(turned, rising) is [Slip { from: 0, to: 1200, roll }]
+    and roll.is_near(70.0, 0.1)
+  expect find_slips(upside_down, rising) is [Slip { from: 0, to: 1200, roll }]
+    and roll.abs().is_near(180.0, 0.001)
+  expect find_slips(straight, rising) == []
+  expect [turned, upside_down, straight].all(track => find_slips(track) == [])
 }
 
 fn plain_moving(track: Track, settings: SlipSettings) -> List<Int> {
