@@ -1,9 +1,9 @@
-import random
+import random { Rng }
 import vectors { Vec3, vec3 }
 import ./angles
 import ./mounting { Mounting }
 import ./settings { Settings }
-import ./world { Sample, Truth, add_samples, sense, track_of, usual }
+import ./world { Sample, Truth, add_samples, is_near_angle, sense, track_of, usual }
 
 // The usual collar takes one sample a second.
 fn walk(samples: Size, roll: F64 = 0.0) -> List<Truth> { List.filled(samples, Truth { roll }) }
@@ -140,6 +140,36 @@ test "a slip is found on a neck that rises" {
     and roll.abs().is_near(180.0, 0.001)
   expect find_slips(straight, rising) == []
   expect [turned, upside_down, straight].all(track => find_slips(track) == [])
+}
+
+// The truths are the neck's own angles, and the collar is mounted along the neck.
+fn track_of_neck(truths: [Truth], neck_pitch: NeckPitch) -> Track {
+  var track = Track.new(Settings { ..usual, mounting: Mounting { pitch: neck_pitch } })
+  along_neck = Settings { ..usual, mounting: Mounting {} }
+  add_samples(edit track, truths.map(truth => sense(truth, along_neck)))
+  track
+}
+
+fn any_neck_pitch(edit rng: Rng) -> NeckPitch {
+  rng.choice([0.0, 90.0, -90.0, 180.0 * rng.float() - 90.0, 90.0 * rng.float()])
+    else panic("no choices")
+}
+
+test "a turn about any neck is found with its angle, however the head is held" (seed: u64) {
+  var rng = random.new(seed)
+  (neck_pitch, turn) = (any_neck_pitch(edit rng), 31.0 + 298.0 * rng.float())
+  truths = List.filled_by(300, i => {
+    roll = if 100 <= i < 200 { turn } else { 58.0 * rng.float() - 29.0 }
+    Truth { pitch: 130.0 * rng.float() - 65.0, roll }
+  })
+
+  // A sample has no roll if the animal's forward axis happens to be vertical.
+  track = track_of_neck(truths, neck_pitch)
+  turned = List.filled_by(100, i => 100 + i).filter(i => track.at(i).roll is not none)
+  [slip] = find_slips(track, SlipSettings { neck_pitch, window_seconds: 1.0 })
+    else panic("there should be one slip")
+  expect turned.first() == slip.from and turned.last() == slip.to - 1
+  expect is_near_angle(F32(slip.roll), turn)
 }
 
 fn plain_moving(track: Track, settings: SlipSettings) -> List<Int> {
