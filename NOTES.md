@@ -14,7 +14,6 @@ SPEC.md is a short brief, so these were decided without the owner.
 - **What does "slipped around" mean?** Turned around the neck: rolled by over 30° through a minute of movement.
   - What's only a twitch? A bout with under 5 seconds of movement. So an animal that only ever darts is never judged, and one that scratches on its side for a minute, in longer bouts, has a slip.
   - Should steep postures be left out? Roll swings widely near the vertical, so an animal that climbs, or grazes with its collar 80° down, can get a false slip.
-  - Does a collar turn about the animal's forward axis, or its own? The first is assumed. On a neck that rises at 60°, a slip of 70° or 180° isn't flagged. At 30°, a slip of 70° is flagged, but turns headings by 29°.
 
 ## Rules that must always hold
 1. My path passes exactly through every accepted fix, in whole map units.
@@ -40,5 +39,6 @@ SPEC.md is a short brief, so these were decided without the owner.
 - Two fixes can both be accepted if they're at different samples, and no further apart than the samples from the earlier up to, but not including, the later allow, plus twice `fix_error` (50 m). Of two equally large sets of fixes, the one with the shorter route wins, and then the earlier.
 - A sample allows `creep_speed` (0.25 m/s) plus `speed_margin` (4) times its speed, but never more than the top speed. It allows the top speed if it has no speed, or if `speed_margin` is none. Headings play no part.
 - Slips are judged 5 seconds of movement at a time, by the mean cosine of the roll, so a spinning collar counts too. Rests are ignored, and a slip can span one. `SlipSettings` changes the limits.
+- Slips are judged by the roll about the neck, and report that roll. The neck rises by `neck_pitch` (0°) above the animal's forward axis. A sample is no evidence if the track has no roll for it, or the neck is within 0.57° of vertical.
 - A twitch counts as rest when slips are judged. It's a bout with under 5 seconds of movement, where a pause of over a second ends a bout.
 - A slip is only reported. It changes no angle or position.

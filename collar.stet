@@ -107,11 +107,13 @@ pub fn sketch_path(measured: Track, given: [Fix], map: MapSettings = MapSettings
 // Returns the stretches where the collar seems to have turned around the neck, in order of time.
 pub fn find_slips(measured: Track, limits: SlipSettings = SlipSettings {}) -> List<Slip> {
   // An animal that moves upright has no slips, however it lies at rest.
-  claim if upright.moves_upright(
-    measured.roll,
-    measured.speed,
-    upright.safe_roll(limits.max_roll),
-  ) {
+  claim if slips.moves_upright(measured, limits) { result.is_empty() }
+
+  // On a level neck, that goes by the track's own angles.
+  spec safe_roll = upright.safe_roll(limits.max_roll)
+  claim if limits.neck_pitch == 0.0 and every i in 0..measured.pitch.size {
+    not upright.leans(measured.roll[i], measured.speed[i], safe_roll)
+  } {
     result.is_empty()
   }
 

@@ -214,7 +214,7 @@ inline fn Model.field(self, reading: Vec3<F32>) -> Vec3<F32> {
 }
 
 // Returns the pitch and the roll.
-inline fn tilt(up: Vec3<F32>) -> (F32, F32) {
+pub inline fn tilt(up: Vec3<F32>) -> (F32, F32) {
   across = (up.y * up.y + up.z * up.z).sqrt()
   roll = angles.atan2(up.y, up.z)
   (angles.atan2(up.x, across), if across >= min_projection { roll } else { F32.nan() })

@@ -3,6 +3,7 @@
 // don't.
 
 import ./bouts { BoutLimits }
+import ./neck { Neck }
 import ./rules/upright
 import ./settings { NotNegative, Positive }
 import ./track { Track }
@@ -37,19 +38,23 @@ pub data Slip {
   from: Size,
   to: Size,
 
-  // The mean roll of the moving samples among those, in degrees.
+  // The mean roll about the neck of the moving samples among those, in degrees.
   roll: F64,
 }
 
 // Returns the slips in order of time.
 pub fn find_slips(track: Track, settings: SlipSettings = SlipSettings {}) -> List<Slip> {
-  claim if upright.moves_upright(track.roll, track.speed, upright.safe_roll(settings.max_roll)) {
-    result.is_empty()
-  }
+  claim if moves_upright(track, settings) { result.is_empty() }
 
   rate = track.settings.samples_per_second
   min_cosine = settings.max_roll.to_radians().cos()
-  samples = Samples { roll: track.roll, speed: track.speed }
+  samples = Samples {
+    pitch: track.pitch,
+    roll: track.roll,
+    speed: track.speed,
+    neck: Neck.new(settings.neck_pitch),
+  }
+
   bout = BoutLimits {
     max_pause: settings.max_pause_seconds * rate,
     min_size: settings.min_bout_seconds * rate,
@@ -69,6 +74,14 @@ pub fn find_slips(track: Track, settings: SlipSettings = SlipSettings {}) -> Lis
 
   if askew is some(last) { report(edit slips, last, settings.min_seconds * rate) }
   slips
+}
+
+// Unlike those in rules/, this calls real code, since the neck's angles are only tested.
+pub spec fn moves_upright(track: Track, settings: SlipSettings) -> Bool {
+  every i in 0..track.pitch.size {
+    (_, roll) = Neck.new(settings.neck_pitch).tilt(track.pitch[i], track.roll[i])
+    not upright.leans(roll, track.speed[i], upright.safe_roll(settings.max_roll))
+  }
 }
 
 fn report(edit slips: List<Slip>, stretch: Stretch, min_samples: F64) {

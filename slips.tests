@@ -172,11 +172,16 @@ test "a turn about any neck is found with its angle, however the head is held" (
   expect is_near_angle(F32(slip.roll), turn)
 }
 
+fn tilt_at(track: Track, settings: SlipSettings, sample: Int) -> (F32, F32) {
+  Neck.new(settings.neck_pitch).tilt(track.pitch[sample], track.roll[sample])
+}
+
 fn plain_moving(track: Track, settings: SlipSettings) -> List<Int> {
   rate = track.settings.samples_per_second
   var groups = List<List<Int>>(), last = 0
   for i in 0..track.size() {
-    if not (track.speed[i] > 0.0) or track.roll[i].is_nan() { continue }
+    (_, roll) = tilt_at(track, settings, i)
+    if not (track.speed[i] > 0.0) or track.roll[i].is_nan() or roll.is_nan() { continue }
     if groups.is_empty() or F64(i - last - 1) > settings.max_pause_seconds * rate {
       groups.push([])
     }
@@ -205,7 +210,7 @@ fn plain_slips(track: Track, settings: SlipSettings) -> List<Slip> {
     }
 
     for i in window.take() {
-      (sin, cos) = angles.sin_cos(track.roll[i])
+      (sin, cos) = angles.sin_cos(tilt_at(track, settings, i).1)
       (sums.sines, sums.cosines) = (sums.sines + F64(sin), sums.cosines + F64(cos))
     }
 
@@ -252,6 +257,11 @@ fn compare_with_plain(track: Track) {
       settings = SlipSettings { min_seconds: 2.0, max_pause_seconds, min_bout_seconds }
       expect find_slips(track, settings) == plain_slips(track, settings)
     }
+  }
+
+  for neck_pitch in [-90.0, 25.0, 60.0] {
+    settings = SlipSettings { min_seconds: 2.0, neck_pitch }
+    expect find_slips(track, settings) == plain_slips(track, settings)
   }
 }
 

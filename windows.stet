@@ -6,9 +6,18 @@ import parallel
 import cpu/simd512
 import ./angles
 import ./bouts { BoutLimits, row_size }
+import ./neck { Neck }
 import ./rules/upright
 
-pub data Samples { roll: [F32], speed: [F32] } where speed.size == roll.size
+// The track's own columns, and the neck that their rolls are judged about.
+pub data Samples { pitch: [F32], roll: [F32], speed: [F32], neck: Neck }
+  where pitch.size == roll.size and speed.size == roll.size
+
+pub spec fn Samples.move_upright(self, limit: F32) -> Bool {
+  every i in 0..@roll.size {
+    not upright.leans(@neck.tilt(@pitch[i], @roll[i]).1, @speed[i], limit)
+  }
+}
 
 // The moving samples in from..to. Summing sines and cosines makes 179° and -179° average to 180°.
 pub data Stretch { from: Size, to: Size, moving: Int, sines: F64, cosines: F64 }
@@ -35,9 +44,7 @@ pub fn find_askew(
   min_size: F64,
   min_cosine: F64,
 ) -> List<List<Window>> {
-  claim if upright.moves_upright(samples.roll, samples.speed, upright_limit(min_cosine)) {
-    result.is_empty()
-  }
+  claim if samples.move_upright(upright_limit(min_cosine)) { result.is_empty() }
 
   (count, limit) = (samples.roll.size.ceil_div(block_size), upright_limit(min_cosine))
   is_shared = count >= min_shared_blocks
@@ -63,7 +70,7 @@ pub fn find_askew(
 
   // A window that's longer than all of the movement is the same as one that just holds it.
   fitted = min(min_size, F64(moving_before[count])).ceil().to_int() else panic("a NaN window")
-  search = Search { roll: samples.roll, moving, moving_before, size: max(1, fitted), min_cosine }
+  search = Search { samples, moving, moving_before, size: max(1, fitted), min_cosine }
   runs = search.suspects(is_suspect)
   if is_shared {
     parallel.map(runs, run => search.judge(run))
@@ -79,8 +86,18 @@ const block_size = block_rows * row_size
 const min_shared_blocks = 32
 
 fn Samples.block(self, number: Size) -> Samples {
-  (from, to) = (number * block_size, min((number + 1) * block_size, @roll.size))
-  Samples { roll: @roll[from..to], speed: @speed[from..to] }
+  @between(number * block_size, min((number + 1) * block_size, @roll.size))
+}
+
+inline fn Samples.between(self, from: Size, to: Size) -> Samples {
+  Samples { ..self, pitch: @pitch[from..to], roll: @roll[from..to], speed: @speed[from..to] }
+}
+
+// Returns the roll about the neck, or NaN if the sample is no evidence of one.
+inline fn Samples.neck_roll(self, i: Size) -> F32 {
+  require i < @roll.size
+
+  @neck.tilt(@pitch[i], @roll[i]).1
 }
 
 inline fn is_moving(roll: F32, speed: F32) -> Bool { (speed > 0.0) & (not roll.is_nan()) }
@@ -96,7 +113,7 @@ fn upright_limit(min_cosine: F64) -> F32 {
 // those rolls beyond the limit.
 simd fn survey(block: Samples, limit: F32, edit moving: [u64]) -> Bool {
   require block.roll.size <= block_size, moving.size == block_rows
-  claim if upright.moves_upright(block.roll, block.speed, limit) { not result }
+  claim if block.move_upright(limit) { not result }
 
   simd512.enable()
 
@@ -105,11 +122,15 @@ simd fn survey(block: Samples, limit: F32, edit moving: [u64]) -> Bool {
   for speed in block.speed { stirs |= u32(speed > 0.0) }
   if stirs == 0 { return false }
 
-  var leans: u32 = 0
-  for i, roll in block.roll { leans |= u32((block.speed[i] > 0.0) & (roll.abs() > limit)) }
+  var leans: u32 = 0, rolls = [F32(0); block_size]
+  for i in 0..block.roll.size {
+    rolls[i] = block.neck_roll(i)
+    leans |= u32((block.speed[i] > 0.0) & (rolls[i].abs() > limit))
+  }
+
   for at in 0..block.roll.size by row_size {
     end = min(at + row_size, block.roll.size)
-    moving[at / row_size] = moving_mask(block.roll[at..end], block.speed[at..end])
+    moving[at / row_size] = moving_mask(rolls[at..end], block.speed[at..end])
   }
 
   leans != 0
@@ -124,7 +145,7 @@ inline fn moving_mask(roll: [F32], speed: [F32]) -> u64 {
 
 // `moving` has a bit for each sample. `moving_before` has the number that are set before each
 // block, and then their total. A window has `size` of them.
-data Search { roll: [F32], moving: [u64], moving_before: [Int], size: Int, min_cosine: F64 }
+data Search { samples: Samples, moving: [u64], moving_before: [Int], size: Int, min_cosine: F64 }
 
 // The windows from..to, which one core judges.
 data Run { from: Int, to: Int }
@@ -163,10 +184,10 @@ simd fn Search.judge(self, run: Run) -> List<Window> {
   var sin = [F32(0); row_size], cos = [F32(0); row_size]
   for block in first_block..@moving_before.size - 1 {
     if @moving_before[block + 1] == @moving_before[block] { continue }
-    for at in block * block_size..min((block + 1) * block_size, @roll.size) by row_size {
-      roll = @roll[at..min(at + row_size, @roll.size)]
+    for at in block * block_size..min((block + 1) * block_size, @samples.roll.size) by row_size {
+      row = @samples.between(at, min(at + row_size, @samples.roll.size))
       var left = @moving[at / row_size]
-      for i, degrees in roll { (sin[i], cos[i]) = angles.sin_cos(degrees) }
+      for i in 0..row.roll.size { (sin[i], cos[i]) = angles.sin_cos(row.neck_roll(i)) }
       while left != 0 {
         i = masks.first_set_bit(left)
         left = masks.clear_first_set_bit(left)

@@ -36,11 +36,11 @@ fn main() {
 
   for max_roll in [1.0, 5.6, 30.0] {
     for window_seconds in [0.1, 5.0, 2000.0] {
-      slips = collar.find_slips(track, SlipSettings { max_roll, window_seconds, min_seconds: 0.0 })
-      text = "{slips.map(slip => (slip.from, slip.to, slip.roll.bits()))}"
-      Console.print("{slips.size} slips: {digest(text.bytes.map(byte => u32(byte)))}")
+      print_slips(track, SlipSettings { max_roll, window_seconds, min_seconds: 0.0 })
     }
   }
+
+  print_slips(track, SlipSettings { neck_pitch: 40.0 })
 }
 
 // Forty of the demo's outings, each cut into two batches at a different place.
@@ -72,6 +72,12 @@ fn print_path(track: Track, fixes: [Fix], map: MapSettings) {
 
   positions = (path.east + path.north).map(position => u32.wrap(position))
   Console.print("path through {path.accepted.size} fixes: {digest(positions)}")
+}
+
+fn print_slips(track: Track, settings: SlipSettings) {
+  slips = collar.find_slips(track, settings)
+  text = "{slips.map(slip => (slip.from, slip.to, slip.roll.bits()))}"
+  Console.print("{slips.size} slips: {digest(text.bytes.map(byte => u32(byte)))}")
 }
 
 // FNV-1a, a word at a time.
