@@ -172,6 +172,21 @@ test "a turn about any neck is found with its angle, however the head is held" (
   expect is_near_angle(F32(slip.roll), turn)
 }
 
+const straight_at_10_hz = Settings { ..usual, samples_per_second: 10.0, mounting: Mounting {} }
+
+test "an animal that grazes with its collar 80° down hasn't slipped it" {
+  var rng = random.new(1), track = Track.new(straight_at_10_hz)
+  grazing = sense(Truth { pitch: -80.0 }, straight_at_10_hz)
+
+  // For 20 minutes, it sways by about 8° each way.
+  add_samples(edit track, List.filled_by(12_000, _ => {
+    sway = vec3(rng.normal(), rng.normal(), rng.normal()) * 8.0.to_radians()
+    Sample { ..grazing, gravity: grazing.gravity + sway }
+  }))
+
+  expect find_slips(track) == []
+}
+
 fn tilt_at(track: Track, settings: SlipSettings, sample: Int) -> (F32, F32) {
   Neck.new(settings.neck_pitch).tilt(track.pitch[sample], track.roll[sample])
 }
