@@ -55,6 +55,7 @@ pub type Dip = settings.Dip
 pub type Degrees = mounting.Degrees
 pub type RollLimit = slips.RollLimit
 pub type NeckPitch = slips.NeckPitch
+pub type PitchLimit = slips.PitchLimit
 
 // Works out a calibration from compass readings, in any unit, that were taken while the collar was
 // turned every way. It's refused if they cover too few directions.
@@ -106,13 +107,14 @@ pub fn sketch_path(measured: Track, given: [Fix], map: MapSettings = MapSettings
 
 // Returns the stretches where the collar seems to have turned around the neck, in order of time.
 pub fn find_slips(measured: Track, limits: SlipSettings = SlipSettings {}) -> List<Slip> {
-  // An animal that moves upright has no slips, however it lies at rest.
+  // An animal that moves upright has no slips, however it lies at rest or rolls while it's steep.
   claim if slips.moves_upright(measured, limits) { result.is_empty() }
 
   // On a level neck, that goes by the track's own angles.
   spec safe_roll = upright.safe_roll(limits.max_roll)
   claim if limits.neck_pitch == 0.0 and every i in 0..measured.pitch.size {
-    not upright.leans(measured.roll[i], measured.speed[i], safe_roll)
+    tilt = (measured.pitch[i], measured.roll[i])
+    not upright.leans(tilt, measured.speed[i], F32(limits.max_pitch), safe_roll)
   } {
     result.is_empty()
   }

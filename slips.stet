@@ -11,6 +11,7 @@ import ./windows { Samples, Stretch }
 
 pub type RollLimit = F64 where 0.0 < it < 180.0
 pub type NeckPitch = F64 where -90.0 <= it <= 90.0
+pub type PitchLimit = F64 where 0.0 <= it <= 90.0
 
 pub data SlipSettings {
   // The most degrees that an animal rolls, on average, as it moves.
@@ -31,6 +32,10 @@ pub data SlipSettings {
   // The degrees by which the neck rises above the animal's forward axis. A collar turns about the
   // neck, so that's the axis of every roll here.
   neck_pitch: NeckPitch = 0.0,
+
+  // Near the vertical, a small sway is a large roll. So a sample counts as rest if the neck points
+  // more steeply than this many degrees, up or down.
+  max_pitch: PitchLimit = 70.0,
 }
 
 pub data Slip {
@@ -53,6 +58,7 @@ pub fn find_slips(track: Track, settings: SlipSettings = SlipSettings {}) -> Lis
     roll: track.roll,
     speed: track.speed,
     neck: Neck.new(settings.neck_pitch),
+    max_pitch: F32(settings.max_pitch),
   }
 
   bout = BoutLimits {
@@ -78,9 +84,10 @@ pub fn find_slips(track: Track, settings: SlipSettings = SlipSettings {}) -> Lis
 
 // Unlike those in rules/, this calls real code, since the neck's angles are only tested.
 pub spec fn moves_upright(track: Track, settings: SlipSettings) -> Bool {
+  safe_roll = upright.safe_roll(settings.max_roll)
   every i in 0..track.pitch.size {
-    (_, roll) = Neck.new(settings.neck_pitch).tilt(track.pitch[i], track.roll[i])
-    not upright.leans(roll, track.speed[i], upright.safe_roll(settings.max_roll))
+    tilt = Neck.new(settings.neck_pitch).tilt(track.pitch[i], track.roll[i])
+    not upright.leans(tilt, track.speed[i], F32(settings.max_pitch), safe_roll)
   }
 }
 

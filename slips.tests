@@ -187,6 +187,35 @@ test "an animal that grazes with its collar 80° down hasn't slipped it" {
   expect find_slips(track) == []
 }
 
+test "a steep posture is the same as a rest, however either is rolled" (seed: u64) {
+  var rng = random.new(seed), with_steep = List<Truth>(), with_rests = List<Truth>()
+  (neck_pitch, max_pitch) = (any_neck_pitch(edit rng), 1.0 + 88.0 * rng.float())
+  for _ in 0..40 {
+    // Some spells are short enough to be a twitch, or a pause within a bout.
+    (size, kind) = (1 + rng.below(if rng.chance(0.5) { 4 } else { 40 }), rng.below(3))
+    for _ in 0..size {
+      (sign, roll) = (if rng.chance(0.5) { 1.0 } else { -1.0 }, 360.0 * rng.float())
+      if kind == 0 {
+        pitch = sign * (90.0 - (89.99 - max_pitch) * rng.float())
+        with_steep.push(Truth { pitch, roll })
+        with_rests.push(Truth { roll: 360.0 * rng.float(), effort: 0.0 })
+      } else {
+        pitch = sign * (max_pitch - 0.01) * rng.float()
+        with_steep.push(Truth { pitch, roll: if kind == 1 { 70.0 } else { 0.0 } })
+        with_rests.push(with_steep[with_steep.size - 1])
+      }
+    }
+  }
+
+  // The rests need no limit on pitch, so no other sample may be left out.
+  settings = SlipSettings { neck_pitch, max_pitch, min_seconds: 5.0 }
+  expect find_slips(track_of_neck(with_steep, neck_pitch), settings)
+    == find_slips(track_of_neck(with_rests, neck_pitch), SlipSettings {
+      ..settings,
+      max_pitch: 90.0,
+    })
+}
+
 fn tilt_at(track: Track, settings: SlipSettings, sample: Int) -> (F32, F32) {
   Neck.new(settings.neck_pitch).tilt(track.pitch[sample], track.roll[sample])
 }

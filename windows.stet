@@ -9,13 +9,13 @@ import ./bouts { BoutLimits, row_size }
 import ./neck { Neck }
 import ./rules/upright
 
-// The track's own columns, and the neck that their rolls are judged about.
-pub data Samples { pitch: [F32], roll: [F32], speed: [F32], neck: Neck }
+// The track's own columns, the neck that their rolls are judged about, and how steep it may be.
+pub data Samples { pitch: [F32], roll: [F32], speed: [F32], neck: Neck, max_pitch: F32 }
   where pitch.size == roll.size and speed.size == roll.size
 
 pub spec fn Samples.move_upright(self, limit: F32) -> Bool {
   every i in 0..@roll.size {
-    not upright.leans(@neck.tilt(@pitch[i], @roll[i]).1, @speed[i], limit)
+    not upright.leans(@neck.tilt(@pitch[i], @roll[i]), @speed[i], @max_pitch, limit)
   }
 }
 
