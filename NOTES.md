@@ -13,7 +13,6 @@ SPEC.md is a short brief, so these were decided without the owner.
 - **What is the tolerance for angles?** 0.01°.
 - **What does "slipped around" mean?** Turned around the neck: rolled by over 30° through a minute of movement.
   - What's only a twitch? A bout with under 5 seconds of movement. So an animal that only ever darts is never judged, and one that scratches on its side for a minute, in longer bouts, has a slip.
-  - Should steep postures be left out? Roll swings widely near the vertical, so an animal that climbs, or grazes with its collar 80° down, can get a false slip.
 
 ## Rules that must always hold
 1. My path passes exactly through every accepted fix, in whole map units.
@@ -24,6 +23,7 @@ SPEC.md is a short brief, so these were decided without the owner.
 6. No fix is dropped without my being told, and one wild fix doesn't cost me the good ones.
 7. An animal that lies on its side, twitching or not, isn't mistaken for a slipped collar.
 8. The animal could have visited my accepted fixes in turn, going by its collar's speeds, and no larger set of my fixes is like that.
+9. Neither rests nor steep postures ever make a slip.
 
 ## Other rules
 - Calibration fails with `:poor_fit` if the readings point every way but scatter by over 3% or are stretched by over 2 to 1. `FitLimits` changes both. A noisy collar that's held still gets this failure too.
@@ -40,5 +40,6 @@ SPEC.md is a short brief, so these were decided without the owner.
 - A sample allows `creep_speed` (0.25 m/s) plus `speed_margin` (4) times its speed, but never more than the top speed. It allows the top speed if it has no speed, or if `speed_margin` is none. Headings play no part.
 - Slips are judged 5 seconds of movement at a time, by the mean cosine of the roll, so a spinning collar counts too. Rests are ignored, and a slip can span one. `SlipSettings` changes the limits.
 - Slips are judged by the roll about the neck, and report that roll. The neck rises by `neck_pitch` (0°) above the animal's forward axis. A sample is no evidence if the track has no roll for it, or the neck is within 0.57° of vertical.
+- A sample whose neck points more steeply than `max_pitch` (70°), up or down, counts as rest when slips are judged, and when bouts are formed.
 - A twitch counts as rest when slips are judged. It's a bout with under 5 seconds of movement, where a pause of over a second ends a bout.
 - A slip is only reported. It changes no angle or position.

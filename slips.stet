@@ -1,6 +1,6 @@
 // Finds stretches where the collar seems to have turned around the neck. An animal may rest on its
-// side but it walks upright, so only samples in which it's moving count as evidence, and twitches
-// don't.
+// side but it walks upright, so only samples in which it's moving count as evidence. Twitches and
+// steep postures don't.
 
 import ./bouts { BoutLimits }
 import ./neck { Neck }

@@ -187,6 +187,22 @@ test "an animal that grazes with its collar 80° down hasn't slipped it" {
   expect find_slips(track) == []
 }
 
+test "only postures that are steeper than the limit are left out" {
+  swinging =
+    List.filled_by(1200, i => Truth { pitch: -80.0, roll: if i % 2 == 0 { 60.0 } else { -60.0 } })
+  steep = track_of(swinging, straight_at_10_hz)
+  expect find_slips(steep) == []
+  expect find_slips(steep, SlipSettings { max_pitch: 90.0 }) is [Slip { from: 0, to: 1200, .. }]
+  lowered = track_of(List.filled(1200, Truth { pitch: -65.0, roll: 60.0 }), straight_at_10_hz)
+  expect find_slips(lowered) is [Slip { from: 0, to: 1200, roll }] and roll.is_near(60.0, 0.01)
+}
+
+test "a slip lasts through grazing" {
+  truths = walk(400, 70.0) + List.filled(1000, Truth { pitch: -80.0 }) + walk(400, 70.0)
+  slips = find_slips(track_of(truths, straight_at_10_hz))
+  expect slips is [Slip { from: 0, to: 1800, roll }] and roll.is_near(70.0, 0.01)
+}
+
 test "a steep posture is the same as a rest, however either is rolled" (seed: u64) {
   var rng = random.new(seed), with_steep = List<Truth>(), with_rests = List<Truth>()
   (neck_pitch, max_pitch) = (any_neck_pitch(edit rng), 1.0 + 88.0 * rng.float())
@@ -224,7 +240,8 @@ fn plain_moving(track: Track, settings: SlipSettings) -> List<Int> {
   rate = track.settings.samples_per_second
   var groups = List<List<Int>>(), last = 0
   for i in 0..track.size() {
-    (_, roll) = tilt_at(track, settings, i)
+    (pitch, roll) = tilt_at(track, settings, i)
+    if F64(pitch).abs() > settings.max_pitch { continue }
     if not (track.speed[i] > 0.0) or track.roll[i].is_nan() or roll.is_nan() { continue }
     if groups.is_empty() or F64(i - last - 1) > settings.max_pause_seconds * rate {
       groups.push([])
@@ -303,9 +320,11 @@ fn compare_with_plain(track: Track) {
     }
   }
 
-  for neck_pitch in [-90.0, 25.0, 60.0] {
-    settings = SlipSettings { min_seconds: 2.0, neck_pitch }
-    expect find_slips(track, settings) == plain_slips(track, settings)
+  for neck_pitch in [0.0, -90.0, 25.0, 60.0] {
+    for max_pitch in [0.0, 45.0, 90.0] {
+      settings = SlipSettings { min_seconds: 2.0, neck_pitch, max_pitch }
+      expect find_slips(track, settings) == plain_slips(track, settings)
+    }
   }
 }
 

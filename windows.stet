@@ -93,11 +93,10 @@ inline fn Samples.between(self, from: Size, to: Size) -> Samples {
   Samples { ..self, pitch: @pitch[from..to], roll: @roll[from..to], speed: @speed[from..to] }
 }
 
-// Returns the roll about the neck, or NaN if the sample is no evidence of one.
-inline fn Samples.neck_roll(self, i: Size) -> F32 {
+inline fn Samples.tilt(self, i: Size) -> (F32, F32) {
   require i < @roll.size
 
-  @neck.tilt(@pitch[i], @roll[i]).1
+  @neck.tilt(@pitch[i], @roll[i])
 }
 
 inline fn is_moving(roll: F32, speed: F32) -> Bool { (speed > 0.0) & (not roll.is_nan()) }
@@ -124,7 +123,9 @@ simd fn survey(block: Samples, limit: F32, edit moving: [u64]) -> Bool {
 
   var leans: u32 = 0, rolls = [F32(0); block_size]
   for i in 0..block.roll.size {
-    rolls[i] = block.neck_roll(i)
+    // A steep sample loses its roll, and so counts as rest.
+    (pitch, roll) = block.tilt(i)
+    rolls[i] = if pitch.abs() <= block.max_pitch { roll } else { F32.nan() }
     leans |= u32((block.speed[i] > 0.0) & (rolls[i].abs() > limit))
   }
 
@@ -187,7 +188,7 @@ simd fn Search.judge(self, run: Run) -> List<Window> {
     for at in block * block_size..min((block + 1) * block_size, @samples.roll.size) by row_size {
       row = @samples.between(at, min(at + row_size, @samples.roll.size))
       var left = @moving[at / row_size]
-      for i in 0..row.roll.size { (sin[i], cos[i]) = angles.sin_cos(row.neck_roll(i)) }
+      for i in 0..row.roll.size { (sin[i], cos[i]) = angles.sin_cos(row.tilt(i).1) }
       while left != 0 {
         i = masks.first_set_bit(left)
         left = masks.clear_first_set_bit(left)
