@@ -32,9 +32,16 @@ fn any_axes(edit rng: Rng) -> Mat3<F64> {
 
 fn sensed(direction: Vec3<F64>) -> Vec3<F64> { hard_iron + soft_iron.apply(direction) }
 
+fn noisy_readings(edit rng: Rng, directions: [Vec3<F64>], noise_level: F64) -> List<Vec3<F64>> {
+  directions.map(d => sensed(d + noise(edit rng) * noise_level))
+}
+
+fn calibration_of(readings: [Vec3<F64>], limits: FitLimits = FitLimits {}) -> Calibration {
+  calibrate(Columns.of(readings).axes(), limits)
+}
+
 fn calibrate_from(edit rng: Rng, directions: [Vec3<F64>], noise_level: F64) -> Calibration {
-  columns = Columns.of(directions.map(d => sensed(d + noise(edit rng) * noise_level)))
-  calibrate(columns.axes())
+  calibration_of(noisy_readings(edit rng, directions, noise_level))
 }
 
 fn worst_error(edit rng: Rng, calibration: Calibration) -> F64 {
@@ -174,6 +181,29 @@ test "one spike that's too small to get a tumble refused doesn't bend its fit" {
   directions = anywhere(edit rng, 7500) + [vec3(1.8, 0.0, -2.4)]
   calibration = calibrate_from(edit rng, directions, 0.005)
   expect worst_error(edit rng, calibration) < 0.001
+}
+
+// The most degrees by which two calibrations' level headings differ, where the dip is 65°.
+fn worst_turn(one: Calibration, other: Calibration) -> F64 {
+  turns = level_turns(120).map(d => {
+    (a, b) = (one.correct(sensed(d)), other.correct(sensed(d)))
+    (a.x * b.y - a.y * b.x).atan2(a.x * b.x + a.y * b.y).to_degrees().abs()
+  })
+
+  turns.max() else panic("no turns")
+}
+
+fn spikes(edit rng: Rng, count: Size, strength: F64) -> List<Vec3<F64>> {
+  anywhere(edit rng, count).map(d => sensed(d * strength))
+}
+
+test "a few spikes don't cost a calibration, however large they are" {
+  var rng = random.new(1)
+  tumble = noisy_readings(edit rng, anywhere(edit rng, 7500), 0.006)
+  (count, strength) = each((1, 4.0), (1, 100.0), (1, 10_000.0), (30, 4.0))
+  spiked = calibration_of(tumble + spikes(edit rng, count, strength))
+  expect worst_turn(spiked, calibration_of(tumble)) <= 0.2
+  expect calibration_of(tumble + spikes(edit rng, 100, 4.0)) fails :poor_fit
 }
 
 test "as much junk as the limit on scatter allows never costs any accuracy" (seed: u32) {
