@@ -61,7 +61,7 @@ pub type PitchLimit = slips.PitchLimit
 // turned every way. It's refused if they cover too few directions.
 pub fn calibrate(field: Axes, limits: FitLimits = FitLimits {}) -> Calibration
     fails CalibrationError {
-  // The calibrated readings are close to the sphere, and cover it.
+  // The calibrated readings are close to the sphere, but for a few spikes, and cover it.
   claim if succeeds {
     coverage.is_supported(result, coverage.points(field), limits)
   }

@@ -206,6 +206,52 @@ test "a few spikes don't cost a calibration, however large they are" {
   expect calibration_of(tumble + spikes(edit rng, 100, 4.0)) fails :poor_fit
 }
 
+// Scattered or in one burst, and weak, a few times too strong, or of any size that an F32 holds.
+fn any_spikes(edit rng: Rng, count: Size) -> List<Vec3<F64>> {
+  kind = rng.below(5)
+  usual = 1.6 * 10.0.pow(4.0 * rng.float().powi(3))
+  scattered = anywhere(edit rng, count).map(d => {
+    strength = match kind {
+      0 => 0.4 * rng.float()
+      1 => 1.6 + 3.0 * rng.float()
+      2 => 1.6 * 10.0.pow(35.0 * rng.float())
+      else => usual
+    }
+
+    sensed(d * strength)
+  })
+
+  if rng.chance(0.7) { scattered } else { scattered.map(_ => scattered[0]) }
+}
+
+test "up to 1 spike in 200 changes nothing, unless spikes spoil the coverage" (seed: u32) {
+  var rng = random.new(seed)
+  directions = any_cover(edit rng) + any_wait(edit rng, rng.below(each(1, 20_000)))
+  good = noisy_readings(edit rng, directions, 0.002 + 0.01 * rng.float())
+  most = good.size / 199
+  all = good + any_spikes(edit rng, if rng.chance(0.5) { most } else { 1 + rng.below(most) })
+  clean = calibration_of(good)
+  if covers_sphere(all.map(reading => clean.correct(reading.to_f32().to_f64())), FitLimits {}) {
+    expect calibration_of(all) == clean
+  } else {
+    expect calibration_of(all) fails :too_few_directions | :poor_fit
+  }
+}
+
+test "spikes never make up for missing directions" (seed: u32) {
+  var rng = random.new(seed)
+  axes = any_axes(edit rng)
+  turns = match each(0..3) {
+    0 => circle(axes.x, 10.0 + 80.0 * rng.float())
+    1 => circle(axes.x, 90.0) + circle(axes.y, 90.0)
+    else => anywhere(edit rng, 2000).filter(d => d.dot(axes.x) < 0.5)
+  }
+
+  good = noisy_readings(edit rng, List.filled_by(20_000, i => turns[i % turns.size]), 0.006)
+  expect calibration_of(good + any_spikes(edit rng, 1 + rng.below(100))) fails :too_few_directions
+    | :poor_fit
+}
+
 test "as much junk as the limit on scatter allows never costs any accuracy" (seed: u32) {
   var rng = random.new(seed)
   good = anywhere(edit rng, 1000 + rng.below(5000))

@@ -17,11 +17,19 @@ pub spec fn is_supported(
   limits: FitLimits,
 ) -> Bool {
   fields = calibrated(readings, calibration)
-  scatter(fields) <= limits.max_scatter and covers_sphere(fields, limits.max_scatter)
+  scatter(counted(fields)) <= limits.max_scatter and covers_sphere(fields, limits.max_scatter)
 }
 
 pub spec fn calibrated(readings: [Vec3<F64>], calibration: Calibration) -> [Vec3<F64>] {
   readings.map(reading => calibration.matrix.apply(reading - calibration.offset))
+}
+
+pub spec fn is_spike(field: Vec3<F64>) -> Bool { (field.length() - 1.0).abs() > 0.5 }
+
+// Spikes are left out of the scatter if no more than 1 reading in 200 is one.
+pub spec fn counted(fields: [Vec3<F64>]) -> [Vec3<F64>] {
+  if 200 * fields.count(field => is_spike(field)) > fields.size { return fields }
+  fields.filter(field => not is_spike(field))
 }
 
 pub spec fn scatter(fields: [Vec3<F64>]) -> F64 {
@@ -38,11 +46,14 @@ pub spec fn covers_sphere(fields: [Vec3<F64>], max_scatter: F64) -> Bool {
   every target in spiral { is_covered(target, fields, max_scatter) }
 }
 
-// Over half of the fields within 38° of the target are on the sphere, so at least one is.
+// Over half of the fields within 38° of the target are on the sphere, so at least one is. Every
+// spike counts against that, whatever the limit on scatter.
 pub spec fn is_covered(target: Vec3<F64>, fields: [Vec3<F64>], max_scatter: F64) -> Bool {
   opaque
   near = fields_near(target, fields)
-  2 * near.count(field => (field.length() - 1.0).abs() <= 1.5 * max_scatter) > near.size
+  on_sphere =
+    near.count(field => (field.length() - 1.0).abs() <= 1.5 * max_scatter and not is_spike(field))
+  2 * on_sphere > near.size
 }
 
 pub spec fn fields_near(target: Vec3<F64>, fields: [Vec3<F64>]) -> [Vec3<F64>] {
