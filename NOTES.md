@@ -8,7 +8,6 @@ SPEC.md is a short brief, so these were decided without the owner.
   - Should rounding to whole units be allowed for, beyond `fix_error`? It isn't, so on a map of 100 m units, good fixes a second apart can be rejected.
 - **What is an implausible field?** One whose calibrated strength is over 15% off, or whose dip is over 10° off if the caller gives the site's dip.
 - **How few directions are too few?** Some direction has no readings within 38° of it, or no more on the sphere than off it. A reading is on the sphere if its calibrated strength is within 1.5 times `max_scatter` (so 4.5%) of the field's.
-  - Should a few large spikes be forgiven? The fit ignores them, but one of 4 times the field's strength gets 7,500 good readings refused.
   - Should a disturbance of under 9% be caught? If a tenth of the readings are 8% too strong, all in one pose, they're accepted and turn headings by up to 3°.
 - **What is the tolerance for angles?** 0.01°.
 - **What does "slipped around" mean?** Turned around the neck: rolled by over 30° through a minute of movement.
@@ -24,10 +23,12 @@ SPEC.md is a short brief, so these were decided without the owner.
 7. An animal that lies on its side, twitching or not, isn't mistaken for a slipped collar.
 8. The animal could have visited my accepted fixes in turn, going by its collar's speeds, and no larger set of my fixes is like that.
 9. Neither rests nor steep postures ever make a slip.
+10. Forgiving spikes never gets me a calibration from too few directions.
 
 ## Other rules
 - Calibration fails with `:poor_fit` if the readings point every way but scatter by over 3% or are stretched by over 2 to 1. `FitLimits` changes both. A noisy collar that's held still gets this failure too.
-- The fit leaves out readings that are over three times `max_scatter` (so 9%) off the sphere, and takes at most 128 from each patch of it that's about 25° wide. All readings still count in the scatter and the coverage, so one large spike can get a calibration refused.
+- The fit leaves out readings that are over three times `max_scatter` (so 9%) off the sphere, and takes at most 128 from each patch of it that's about 25° wide. What it leaves out still counts in the scatter and the coverage.
+- A spike is a finite reading whose calibrated strength is over 50% off. If no more than 1 reading in 200 is one, they're left out of the scatter, however large they are. Otherwise all count. A spike always counts against coverage, whatever `max_scatter` is, and a reading that isn't finite fails.
 - The 38° limit is tested at 2,000 directions, so a hole whose radius is up to 42° may pass.
 - A sample whose gravity is outside 0.25 to 4 g has no angles.
 - There's no roll within 0.57° of vertical, and no heading if cos(pitch) × cos(dip) is under 0.01.

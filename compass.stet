@@ -10,6 +10,7 @@ import ./ellipsoid
 import ./fitting
 import ./readings { Axes }
 import ./rules/coverage
+import ./spikes
 
 // The fields are public so that a calibration can be stored, or come from the collar's maker.
 pub data Calibration { offset: Vec3<F64>, matrix: Mat3<F64> }
@@ -21,6 +22,7 @@ pub fn Calibration.correct(self, reading: Vec3<F64>) -> Vec3<F64> {
 
 pub data FitLimits {
   // The root mean square of the readings' distances from the sphere, as a part of its radius.
+  // Those that are over 50% off are left out, if they're no more than 1 in 200.
   max_scatter: F64 = 0.03,
 
   // The ellipsoid's longest axis divided by its shortest. With no limit, a noisy ring of readings
@@ -75,7 +77,7 @@ pub spec fn is_acceptable(readings: [Vec3<F64>], limits: FitLimits) -> Bool {
 
 fn close_fit(points: [Vec3<F64>], limits: FitLimits) -> Calibration? {
   claim if result is some(found) {
-    coverage.scatter(coverage.calibrated(points, found)) <= limits.max_scatter
+    coverage.scatter(coverage.counted(coverage.calibrated(points, found))) <= limits.max_scatter
   }
 
   claim if is_acceptable(points, limits) {
@@ -84,28 +86,44 @@ fn close_fit(points: [Vec3<F64>], limits: FitLimits) -> Calibration? {
 
   fitted = try fitting.fit(points, limits.max_scatter)
   calibration = Calibration { offset: fitted.center, matrix: fitted.to_sphere }
-  var squares = 0.0
-  for at, point in points {
-    invariant identical(
-      squares,
-      coverage.squared_misses(coverage.calibrated(points, calibration)[..at]),
-    )
-
-    squares += (calibration.correct(point).length() - 1.0).powi(2)
-  }
-
-  scatter = (squares / F64(points.size)).sqrt()
-  if scatter <= limits.max_scatter and fitted.stretch <= limits.max_stretch {
+  fields = points.map(point => calibration.correct(point))
+  if scatter(counted(fields)) <= limits.max_scatter and fitted.stretch <= limits.max_stretch {
     calibration
   } else {
     none
   }
 }
 
-// Without a fit, the readings' mean is the best guess at their center.
+// Returns the fields that count in the scatter.
+fn counted(fields: [Vec3<F64>]) -> List<Vec3<F64>> {
+  claim identical(result, coverage.counted(fields))
+
+  if not spikes.are_few(fields.count(field => spikes.is_spike(field)), fields.size) {
+    return fields
+  }
+
+  fields.filter(field => not spikes.is_spike(field))
+}
+
+fn scatter(fields: [Vec3<F64>]) -> F64 {
+  claim identical(result, coverage.scatter(fields))
+
+  var squares = 0.0
+  for at, field in fields {
+    invariant identical(squares, coverage.squared_misses(fields[..at]))
+
+    squares += (field.length() - 1.0).powi(2)
+  }
+
+  (squares / F64(fields.size)).sqrt()
+}
+
+// Without a fit, the readings' mean is the best guess at their center, and a few that are far out
+// are the best guess at the spikes, which cover no direction.
 fn reason_for_no_fit(points: [Vec3<F64>]) -> CalibrationError {
-  middle = ellipsoid.mean(points)
-  directions = directions_of(points.map(point => point - middle))
+  inner = spikes.without_far_ones(points)
+  middle = ellipsoid.mean(inner)
+  directions = directions_of(inner.map(point => point - middle))
   if outnumber_everywhere(directions, []) { :poor_fit } else { :too_few_directions }
 }
 
@@ -152,7 +170,7 @@ fn directions_of(fields: [Vec3<F64>]) -> List<Vec3<F64>> {
 // Most noise that's within `max_scatter` stays this close, and most junk that's well beyond it
 // doesn't.
 fn is_on_sphere(field: Vec3<F64>, limits: FitLimits) -> Bool {
-  (field.length() - 1.0).abs() <= 1.5 * limits.max_scatter
+  (field.length() - 1.0).abs() <= 1.5 * limits.max_scatter and not spikes.is_spike(field)
 }
 
 fn outnumber_everywhere(good: [Vec3<F64>], stray: [Vec3<F64>]) -> Bool {

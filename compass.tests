@@ -193,7 +193,7 @@ fn worst_turn(one: Calibration, other: Calibration) -> F64 {
   turns.max() else panic("no turns")
 }
 
-fn spikes(edit rng: Rng, count: Size, strength: F64) -> List<Vec3<F64>> {
+fn spikes_of(edit rng: Rng, count: Size, strength: F64) -> List<Vec3<F64>> {
   anywhere(edit rng, count).map(d => sensed(d * strength))
 }
 
@@ -201,9 +201,36 @@ test "a few spikes don't cost a calibration, however large they are" {
   var rng = random.new(1)
   tumble = noisy_readings(edit rng, anywhere(edit rng, 7500), 0.006)
   (count, strength) = each((1, 4.0), (1, 100.0), (1, 10_000.0), (30, 4.0))
-  spiked = calibration_of(tumble + spikes(edit rng, count, strength))
+  spiked = calibration_of(tumble + spikes_of(edit rng, count, strength))
   expect worst_turn(spiked, calibration_of(tumble)) <= 0.2
-  expect calibration_of(tumble + spikes(edit rng, 100, 4.0)) fails :poor_fit
+  expect calibration_of(tumble + spikes_of(edit rng, 100, 4.0)) fails :poor_fit
+}
+
+test "spikes are forgiven if they're over 50% off, and no more than 1 in 200" {
+  var rng = random.new(1)
+  good = noisy_readings(edit rng, anywhere(edit rng, 1990), 0.0)
+  strict = FitLimits { max_scatter: 0.01 }
+  bad = spikes_of(edit rng, 10, each(0.0, 0.49, 1.51, 1e30))
+  expect calibration_of(good + bad, strict) succeeds
+  expect calibration_of(good[1..] + bad, strict) fails _
+  expect calibration_of(good + spikes_of(edit rng, 10, each(0.51, 1.49)), strict) fails :poor_fit
+}
+
+test "a level turn with spikes all around has too few directions" (seed: u32) {
+  var rng = random.new(seed)
+  turn = noisy_readings(edit rng, level_turns(7500), each(0.0, 0.006))
+  expect calibration_of(
+    turn + spikes_of(edit rng, 30, each(4.0, 10_000.0))
+  ) fails :too_few_directions
+}
+
+test "spikes don't fill a hole, however much scatter is allowed" {
+  var rng = random.new(1)
+  up = vec3(0.0, 0.0, 1.0)
+  rest = anywhere(edit rng, 4000).filter(d => d.dot(up) < 50.0.to_radians().cos())
+  readings = noisy_readings(edit rng, rest + [up * 1.6], 0.0)
+  limits = FitLimits { max_scatter: each(0.03, 0.5) }
+  expect calibration_of(readings, limits) fails :too_few_directions
 }
 
 // Scattered or in one burst, and weak, a few times too strong, or of any size that an F32 holds.
@@ -299,7 +326,7 @@ test "a refusal says what was wrong" {
   // Noise points every way, but it isn't a sphere.
   expect calibrate_from(edit rng, List.filled(500, up), 0.01) fails :poor_fit
   expect calibrate_from(edit rng, all, 0.05) fails :poor_fit
-  expect calibrate_from(edit rng, all + [up * 20.0], 0.0) fails :poor_fit
+  expect calibrate_from(edit rng, all + List.filled(3, up * 20.0), 0.0) fails :poor_fit
   expect calibrate_from(edit rng, all + [up * F64.nan()], 0.0) fails :not_finite(500)
 }
 

@@ -15,6 +15,9 @@ pub data Ellipsoid {
   stretch: F64,
 }
 
+// Returns where a point is once the ellipsoid has been made the unit sphere.
+pub fn Ellipsoid.to_unit(self, point: Vec3<F64>) -> Vec3<F64> { @to_sphere.apply(point - @center) }
+
 const unknowns = 9
 
 // Each row has a weight for each unknown, and then their weighted sum.

@@ -4,10 +4,54 @@
 import vectors { Vec3 }
 import extra/space { Mat3 }
 import ./ellipsoid { Ellipsoid }
+import ./spikes
+
+// If a few of the readings are spikes, this is exactly the fit of the others.
+pub fn fit(readings: [Vec3<F64>], max_scatter: F64) -> Ellipsoid? {
+  of_all = fit_evenly(readings, max_scatter)
+  guess = try best_guess(readings, of_all, max_scatter)
+  kept = readings.filter(reading => not spikes.is_spike(guess.to_unit(reading)))
+  if kept.size == readings.size or not spikes.are_few(readings.size - kept.size, readings.size) {
+    return of_all
+  }
+
+  fit_evenly(kept, max_scatter)
+}
+
+// It takes a fit to tell the spikes, and one large spike ruins a fit. Nor does distance tell them,
+// since after a long wait in one pose the whole tumble is a few far readings. So this tries a fit
+// after each peel, and returns the one that suits the most directions.
+fn best_guess(readings: [Vec3<F64>], of_all: Ellipsoid?, max_scatter: F64) -> Ellipsoid? {
+  var best = of_all, most = of_all.map(fitted => cells_on(fitted, readings, max_scatter)) else 0
+  var inner = copy readings
+
+  // The last peel takes good readings too, and with them the spikes that were no further out.
+  while not inner.is_empty() and spikes.are_few(readings.size - inner.size, readings.size) {
+    decreases inner.size
+
+    inner = spikes.peeled(inner)
+    guess = fit_evenly(inner, max_scatter) else continue
+    cells = cells_on(guess, readings, max_scatter)
+    if cells > most { (best, most) = (guess, cells) }
+  }
+
+  best
+}
+
+// Returns the number of cells in which most readings are close to the ellipsoid.
+fn cells_on(fitted: Ellipsoid, readings: [Vec3<F64>], max_scatter: F64) -> Int {
+  var leads = [0; cell_count]
+  for reading in readings {
+    vote = if is_close(reading, fitted, max_scatter) { 1 } else { -1 }
+    leads[cell_of(fitted.to_unit(reading))] += vote
+  }
+
+  leads.count(lead => lead > 0)
+}
 
 // Each fit leaves out the readings that the one before it missed. Junk may pull the first fit away
 // from some good readings, which a later one takes back.
-pub fn fit(readings: [Vec3<F64>], max_scatter: F64) -> Ellipsoid? {
+fn fit_evenly(readings: [Vec3<F64>], max_scatter: F64) -> Ellipsoid? {
   chosen = thinned(readings, try rough_center(readings))
   var fitted = try ellipsoid.fit(chosen)
   for _ in 0..refits {
@@ -21,7 +65,7 @@ const refits = 4
 
 // Noise that's within `max_scatter` seldom goes three times as far.
 fn is_close(reading: Vec3<F64>, fitted: Ellipsoid, max_scatter: F64) -> Bool {
-  (fitted.to_sphere.apply(reading - fitted.center).length() - 1.0).abs() <= 3.0 * max_scatter
+  (fitted.to_unit(reading).length() - 1.0).abs() <= 3.0 * max_scatter
 }
 
 // Returns the center of the sphere that fits best. A crowd moves that far less than it moves the
