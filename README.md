@@ -39,6 +39,8 @@ fn report(tumble: Axes, readings: Readings, fixes: [Fix]) {
 - **`Mounting`** is the yaw, pitch and roll that the collar would show on a level animal that faces north. `Mounting.from_level(gravity)` finds the last two from a reading.
 - **`Fix { sample, east, north }`** is a position on a flat map, in whole units that fit an i32. They're meters unless `MapSettings` says otherwise.
 - **`Gait`** turns the movement's strength into speed. Its defaults are only a start, so fit them to your species.
+- **`MapSettings`** says which fixes to believe. Between two of them, each sample allows `creep_speed` (0.25 m/s) plus `speed_margin` (4) times its estimated speed, up to the top speed. Set `speed_margin` to none if the animal is carried or drifts, as in a truck, on ice or in a current. Its collar then shows too little movement, and good fixes would be rejected.
+- **`SlipSettings`** says what counts as a slip. Set `neck_pitch` if the neck doesn't lie along the animal's forward axis as it stands, such as 60 for one that rises at 60°, or slips can be missed. The readings can't show it, and `Mounting` doesn't set it, though for a collar that sits square on the neck it's the mounting's pitch. Nothing is judged while the neck is steeper than `max_pitch` (70°), so raise that for a neck that's usually so steep.
 
 A setting outside its range, or columns of unequal sizes, will panic. Test a number from a file first, as in `collar.Positive.of(rate)`.
 
@@ -52,8 +54,15 @@ A setting outside its range, or columns of unequal sizes, will panic. Test a num
 
 NOTES.md has the exact rules.
 
+## Limits
+- Of two fixes that contradict each other, with nothing else to decide, the earlier wins.
+- On a coarse map, `fix_error` has to include the rounding to whole units.
+- An animal that only ever darts isn't judged for slips by default. Lower `min_bout_seconds` for one.
+- A disturbance of under 9% during calibration can turn headings by a few degrees.
+- Up to 1 compass reading in 200 may be a spike. But a burst of them that outnumbers the good readings in its direction still gets a calibration refused.
+
 ## What's proved
-The claims are on the calls that you make, in collar.stet and track.stet, and in proved.stet. Their terms are defined in rules/, apart from the code that they judge.
+The claims are on the calls that you make, in collar.stet and track.stet, and in proved.stet. Their terms are defined in rules/, apart from the code that they judge. The exceptions are the compass's fit and the neck's angles, which the claims take from the code.
 
 **The track**
 - A sample has no heading if its calibrated field has the wrong strength or dip for your settings. Otherwise it has one from 0 to under 360, unless its gravity is unusable, or it or the field is nearly vertical. Those limits are as F32s work them out. That the heading is the right one is only tested.
@@ -62,24 +71,24 @@ The claims are on the calls that you make, in collar.stet and track.stet, and in
 
 **The path**
 - It has a position for every sample, and passes exactly through every accepted fix.
-- The accepted fixes are ones that you gave, and the animal could have visited them in turn. No larger set of your fixes is like that.
+- The accepted fixes are ones that you gave, and the animal could have visited them in turn, going by its collar's speeds. No larger set of your fixes is like that. What each sample allows is rounded up, to a whole number of parts in 2^52 of the top speed. That this matches a plain sum in meters is only tested.
 - Each fix is listed as accepted or rejected, as many times as you gave it. A reason rightly says whether the fix is outside the recording, or shares its sample with an accepted one.
 - It fails with `:no_fix` exactly when no fix is within the recording. When it fails with `:off_map` is only tested.
 
 **Slips**
-- An animal that's upright in every sample that has a speed above 0 has no slips, however it lies in the others. Upright is just under `max_roll`: 29.98° for the usual 30°. That twitches are ignored, and that a real slip is found, are only tested.
+- An animal has no slips if its neck is upright in every sample that has a speed above 0 and isn't steeper than `max_pitch`, however it's rolled in the others. Upright is just under `max_roll`: 29.98° for the usual 30°. With a `neck_pitch` of 0, that goes by the track's own angles. For any other, working out the neck's angles is only tested. So is ignoring twitches, and finding a real slip.
 
 ## What's checked on every call
 The proofs show that these checks can't be skipped.
-- A calibration is only returned if its scatter is within your limit, and each of 2,000 directions around the sphere has readings within 38° of it, most of which are within 1.5 times that limit of the sphere. It's also proved that finite readings are accepted if their fit passes that and `max_stretch`, and that one sample of three full turns does. The fit itself is otherwise only tested, and these checks alone would let through one that's several degrees out.
+- A calibration is only returned if its scatter is within your limit, and each of 2,000 directions around the sphere has readings within 38° of it, most of which are within 1.5 times that limit of the sphere and aren't spikes. Spikes are left out of the scatter only if they're at most 1 reading in 200, and never out of the coverage. It's also proved that finite readings are accepted if their fit passes that and `max_stretch`, and that one sample of three full turns does. The fit itself is otherwise only tested, and these checks alone would let through one that's several degrees out.
 - The path doesn't jump, even to reach a fix. Along each axis, no step is longer than 2.001 times the distance walked in it, plus an even share of the way between the fixes on either side, plus rounding. That's 1.1 map units, and one more for each million samples in the stretch. A jump would be a bug, and panics, unless the map's units are too small for the steps (NOTES.md).
 
 ## What's only tested
 - Angles are within 0.01° of a plain F64 version (plain.tests), and match a simulated animal's. Within rounding of a limit, the two may disagree on whether there's an angle.
 - The path follows the headings and shares out each miss as a plain version does, and the check for jumps passes. The prover can't follow the way that positions are rounded.
 - Of two equally large sets of fixes, the shorter route wins.
-- Good readings are calibrated accurately, even with spikes or a long wait on the bench among them. One or two circles of them are refused, and so is a level turn with junk readings. Every direction is within 4° of one of the 2,000.
-- Speeds, finding slips, and that rests and twitches change no slip.
+- Good readings are calibrated accurately, even with junk or a long wait on the bench among them. Forgiven spikes of any size leave exactly the calibration that the other readings give. One or two circles of readings are refused, and so is a level turn with junk or spikes. Every direction is within 4° of one of the 2,000.
+- Speeds, and finding slips on any neck. Twitches change no slip, and a steep posture is the same as a rest.
 - The fast loops give exactly the positions and slips that going a sample at a time does, however the work is divided.
 - Real threads give the answers that one core does (test/same_on_any_cores.sh). The proofs assume that.
 
@@ -88,7 +97,7 @@ All of the test data is simulated. Indexes and sums that aren't proved are check
 ## Speed
     stet build test/study.stet -o tmp/study && tmp/study
 
-That takes six collars through the package, each with 30 days at 25 Hz (65 million samples) that are added an hour at a time. On four cores with AVX-512 they take about 1.5 s in all: posture is 2.4 ns a sample, the path 0.9 and slips 0.25. Much of that is the system supplying fresh memory, so it varies from run to run. On one core it's about 4 s, and AVX2 is nearly as fast as AVX-512. test/long_recording.stet runs a year at 10 Hz in 1.5 to 4 s.
+That takes six collars through the package, each with 30 days at 25 Hz (65 million samples) that are added an hour at a time. On four cores with AVX-512 they take about 1.5 s in all: posture is 2.4 ns a sample, the path 1.1 and slips 0.3, or about twice that with a `neck_pitch`. Much of that is the system supplying fresh memory, so it varies from run to run. On one core it's about 4 s, and AVX2 is nearly as fast as AVX-512. test/long_recording.stet runs a year at 10 Hz in 1.5 to 4 s.
 
 `add`, `sketch_path` and `find_slips` share large inputs among the cores, and give the same answers on any number of them. `STET_CORES` sets a limit. A batch of under 8,192 samples stays on one core, and so does each stretch between two fixes.
 
@@ -96,6 +105,6 @@ The check for jumps is a few percent of the path's time, or about a fifth if ste
 
 A track keeps 16 bytes a sample and a path 8, and readings can be dropped once they're added.
 
-Screening 100,000 fixes takes about 0.1 s. Each wild one is compared with all the fixes that it couldn't have come from, so the time can be quadratic. For 100,000 that are a second apart, it's 2 s if a tenth are at (0, 0), 4 s if the map's origin shifts halfway, and 12 s if nearly all contradict each other.
+Screening 100,000 fixes takes under 0.1 s. Each wild one is compared with all the fixes that it couldn't have come from, so the time can be quadratic. For 100,000 that are a second apart, it's 2 s if a tenth are at (0, 0), 10 to 20 s if the map's origin shifts halfway or nearly all contradict each other, and 40 s if only the collar's speeds show that they do.
 
-Calibrating from a tumble takes a few milliseconds. A wait before it adds up to 5 µs a reading, or 12 s for a day at 25 Hz.
+Calibrating from a tumble takes a few milliseconds. A wait before it adds up to 5 µs a reading, or 12 s for a day at 25 Hz. Spikes of many different sizes take a fit each, which can add about 10 µs a reading.
