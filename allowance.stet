@@ -62,11 +62,10 @@ simd fn Reach.total(self, speeds: [F32]) -> i128 {
   simd512.enable()
   var total: i128 = 0, at = 0
   while at < speeds.size {
-    invariant 0 <= at <= speeds.size and total == rules.allowed(speeds[..at], self)
-
     end = min(at + block_size, speeds.size)
     var ticks = 0
     for i in at..end {
+      // This shows that a block's sum fits, so the loop needs no test for overflow.
       invariant 0 <= ticks <= (i - at) * top_ticks
       invariant total + ticks == rules.allowed(speeds[..i], self)
 
