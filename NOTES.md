@@ -14,6 +14,9 @@ There are none.
 8. The animal could have visited my accepted fixes in turn, going by its collar's speeds, and no larger set of my fixes is like that.
 9. Neither rests nor steep postures ever make a slip.
 10. Forgiving spikes never gets me a calibration from too few directions.
+11. I never learn a correction unless more than half of my usable legs agree with it.
+12. A leg that isn't usable has no say in my correction.
+13. Every rule about headings and paths holds for a corrected track too.
 
 ## Other rules
 **Calibration**
@@ -47,3 +50,20 @@ There are none.
 - A sample whose neck points more steeply than `max_pitch` (70°), up or down, counts as rest when slips are judged, and when bouts are formed.
 - A twitch counts as rest when slips are judged. It's a bout with under 5 seconds of movement, where a pause of over a second ends a bout. So an animal that only ever darts is never judged, and one that scratches on its side for a minute, in longer bouts, has a slip.
 - A slip is only reported. It changes no angle or position.
+
+**Legs**
+- A leg runs from one accepted fix up to, but not including, the next, so one accepted fix gives none. The report and learning both screen fixes as a path does, list the rejected ones (rule 6), and fail with `:no_fix` as it does. Neither fails with `:off_map`.
+- A leg's verdict is the first of these that applies. It's *slipped* if one of its samples lies within a slip, even in a rest that the slip spans. It's *blind* if over `max_blind` (0.1) of the distance walked has no heading, or over that part of its samples have no speed. It's *short* if its fixes, or the two ends of its steps, are no more than twice `fix_error` apart. Otherwise it's *usable*.
+- The ends of a leg's steps are allowed a millionth of the distance walked for rounding, so that steps of exactly twice `fix_error` are short in any direction.
+
+**Learning**
+- A usable leg's ratio is the distance between its fixes over the length of its summed steps. Its angle is clockwise from those steps to the line from its earlier fix to its later.
+- The factor is the median ratio. The turn is the median angle, from -180 to 180, with each taken within 180° of their mean direction, or of 0 if they cancel. They cancel if their unit vectors average under 0.00001 in length, which allows for the headings' rounding. The median of an even count is halfway between the middle two, and every leg counts equally.
+- A usable leg agrees if its summed steps, multiplied and turned, miss by no more than `max_miss` (0.5) times the distance between its fixes. Rounding counts as a miss, so a `max_miss` of 0 is nearly always refused.
+- Learning fails with `:too_few_legs` if fewer than `min_legs` (10) are usable. Otherwise it fails with `:legs_disagree` unless more than half of them agree, or if settings are so extreme that there's no positive, finite factor.
+
+**Corrections**
+- A correction multiplies each speed by its factor, up to the top speed, and turns each heading clockwise. Rests stay rests, what's missing stays missing, and pitch, roll, slips and the track's settings don't change.
+- However extreme the factor, a moving sample's speed stays above 0 and finite. Rounded to 0 it would be a rest, and slips would change.
+- Samples that are added later go through each correction in turn, so they get exactly the values that they'd have got if added first. A speed that was cut to the top speed stays cut: 8 m/s corrected by 3 and then by 0.5 is 10, not 12.
+- Paths, screening, legs and learning go by the corrected values. So what's learned from a corrected track is a further correction.
