@@ -10,6 +10,7 @@
 pub module
 
 import ./compass
+import ./correction
 import ./fixes
 import ./mounting
 import ./path
@@ -35,6 +36,7 @@ pub type Site = settings.Site
 pub type Gait = settings.Gait
 pub type Track = track.Track
 pub type Posture = track.Posture
+pub type Correction = correction.Correction
 
 pub type Fix = fixes.Fix
 pub type Rejection = fixes.Rejection
@@ -56,6 +58,7 @@ pub type Degrees = mounting.Degrees
 pub type RollLimit = slips.RollLimit
 pub type NeckPitch = slips.NeckPitch
 pub type PitchLimit = slips.PitchLimit
+pub type Turn = correction.Turn
 
 // Works out a calibration from compass readings, in any unit, that were taken while the collar was
 // turned every way. It's refused if they cover too few directions.

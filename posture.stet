@@ -184,10 +184,15 @@ pub spec fn is_motion(
   sample: Int,
 ) -> Bool {
   opaque
-  if not (0 <= sample < readings.gravity.x.size) { return false }
-  up = model.up(load(readings.gravity, sample))
-  identical(heading, model.heading(up, model.field(load(readings.field, sample))))
-    and identical(speed, model.speed(load(readings.movement, sample)))
+  0 <= sample < readings.gravity.x.size
+    and identical((heading, speed), motion_of(model, readings, sample))
+}
+
+pub spec fn motion_of(model: Model, readings: Readings, sample: Int) -> (F32, F32) {
+  opaque
+  if not (0 <= sample < readings.gravity.x.size) { return (F32.nan(), F32.nan()) }
+  (up, field) = (model.up(load(readings.gravity, sample)), load(readings.field, sample))
+  (model.heading(up, model.field(field)), model.speed(load(readings.movement, sample)))
 }
 
 inline fn load(axes: Axes, sample: Size) -> Vec3<F32> {

@@ -1,8 +1,10 @@
 // The posture of every sample so far.
 
 import parallel
+import ./correction { Correction }
 import ./posture { Model }
 import ./readings { Readings }
+import ./rules/corrected
 import ./rules/field
 import ./settings { Settings }
 
@@ -22,6 +24,9 @@ pub type Track {
 
   // In meters a second.
   pub readonly speed: List<F32> = [],
+
+  // What the headings and speeds have been corrected by, in order.
+  pub readonly corrections: List<Correction> = [],
 } where roll.size == pitch.size and heading.size == pitch.size and speed.size == pitch.size
 
 // One sample of a Track.
@@ -29,6 +34,7 @@ pub data Posture { pitch: F32?, roll: F32?, heading: F32?, speed: F32? }
 
 pub fn Track.new(settings: Settings) -> Track {
   claim identical(result.settings, settings) and result.pitch.size == 0
+  claim result.corrections.is_empty()
 
   Track { settings }
 }
@@ -48,19 +54,26 @@ pub fn Track.add(edit self, readings: Readings) {
   claim @pitch.size == before + count and identical(@settings, old @settings)
   claim identical(@pitch[..before], old @pitch) and identical(@roll[..before], old @roll)
   claim identical(@heading[..before], old @heading) and identical(@speed[..before], old @speed)
+  claim identical(@corrections, old @corrections)
 
-  // A sample's values come from its own readings alone, however the work is divided.
+  // A sample's values come from its own readings and the corrections alone, however the work is
+  // divided.
   claim every i in 0..count {
     posture.is_tilt(@pitch[before + i], @roll[before + i], Model.new(@settings), readings, i)
   }
 
   claim every i in 0..count {
-    posture.is_motion(@heading[before + i], @speed[before + i], Model.new(@settings), readings, i)
+    measured = posture.motion_of(Model.new(@settings), readings, i)
+    identical(
+      (@heading[before + i], @speed[before + i]),
+      correction.after_all(measured, @corrections, @settings.gait.top_speed),
+    )
   }
 
   // A sample has no heading if its field is implausible, and otherwise has one wherever it can.
   claim every i in 0..count { field.suits(@heading[before + i], @settings, readings, i) } by {
-    posture.heading_follows_rules(@heading[before + i], @speed[before + i], @settings, readings, i)
+    measured = posture.motion_of(Model.new(@settings), readings, i)
+    posture.heading_follows_rules(measured.0, measured.1, @settings, readings, i)
   }
 
   start = @pitch.size
@@ -73,6 +86,27 @@ pub fn Track.add(edit self, readings: Readings) {
     edit @heading[start..],
     edit @speed[start..],
   )
+
+  for change in @corrections {
+    change.apply(@settings.gait.top_speed, edit @heading[start..], edit @speed[start..])
+  }
+}
+
+// Multiplies each speed by the factor, up to the top speed, and turns each heading clockwise.
+// That's on top of any earlier correction, and goes for the samples that are added later too.
+pub fn Track.correct(edit self, change: Correction) {
+  claim identical(@pitch, old @pitch) and identical(@roll, old @roll)
+  claim identical(@settings, old @settings) and identical(@corrections, old @corrections + [change])
+  claim every i in 0..@pitch.size {
+    corrected.is_turned(@heading[i], (old @heading)[i], change.turn)
+  }
+
+  claim every i in 0..@pitch.size {
+    corrected.is_scaled(@speed[i], (old @speed)[i], change.factor, @settings.gait.top_speed)
+  }
+
+  change.apply(@settings.gait.top_speed, edit @heading, edit @speed)
+  @corrections.push(change)
 }
 
 // A smaller batch is done sooner on one core than it can be shared out.
