@@ -4,7 +4,7 @@ part proofs/path
 
 import parallel
 import vectors { Vec2, vec2 }
-import ./fixes { Fix, Rejection }
+import ./fixes { Fix, Rejection, Screened }
 import ./allowance { Reach, beyond_map }
 import ./rules/pace
 import ./rules/route
@@ -77,6 +77,21 @@ pub fn sketch(track: Track, given: [Fix], map: MapSettings = MapSettings {}) -> 
     every rejection in result.rejected { route.has_right_reason(rejection, result.accepted, count) }
   }
 
+  screened = screen(track, given, map)
+  scale = map.units_per_meter / track.settings.samples_per_second
+  var east = List.filled(track.size(), i32(0)), north = List.filled(track.size(), i32(0))
+  all_steps = Steps { heading: track.heading, speed: track.speed, scale }
+  legs = Legs { steps: all_steps, stops: screened.accepted }
+  legs.walk_all(0, legs.stops.size + 1, edit east, edit north) catch OffMap(_) { fail :off_map }
+  proof legs_join(legs, east, north)
+  Path { east, north, accepted: screened.accepted, rejected: screened.rejected }
+}
+
+// Decides which fixes to accept, and fails unless there's at least one.
+pub fn screen(track: Track, given: [Fix], map: MapSettings) -> Screened fails PathError {
+  spec count = track.pitch.size
+  spec limit = route.reach(track, map)
+
   scale = map.units_per_meter / track.settings.samples_per_second
   reach = Reach {
     speed: track.speed,
@@ -93,13 +108,7 @@ pub fn sketch(track: Track, given: [Fix], map: MapSettings = MapSettings {}) -> 
   }
 
   if screened.accepted.is_empty() { fail :no_fix }
-
-  var east = List.filled(track.size(), i32(0)), north = List.filled(track.size(), i32(0))
-  all_steps = Steps { heading: track.heading, speed: track.speed, scale }
-  legs = Legs { steps: all_steps, stops: screened.accepted }
-  legs.walk_all(0, legs.stops.size + 1, edit east, edit north) catch OffMap(_) { fail :off_map }
-  proof legs_join(legs, east, north)
-  Path { east, north, accepted: screened.accepted, rejected: screened.rejected }
+  screened
 }
 
 // The fixes cut a track into legs. Leg 0 leads to the first fix, and the last leg follows the last.
