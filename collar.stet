@@ -12,6 +12,7 @@ pub module
 import ./compass
 import ./correction
 import ./fixes
+import ./legs
 import ./mounting
 import ./path
 import ./readings
@@ -48,6 +49,11 @@ pub type PathError = path.PathError
 pub type Slip = slips.Slip
 pub type SlipSettings = slips.SlipSettings
 
+pub type Leg = legs.Leg
+pub type Verdict = legs.Verdict
+pub type LegReport = legs.LegReport
+pub type LegSettings = legs.LegSettings
+
 // A setting outside its range panics, so test one that comes from a file, as in `Positive.of(x)`.
 pub type Positive = settings.Positive
 pub type NotNegative = settings.NotNegative
@@ -58,6 +64,7 @@ pub type Degrees = mounting.Degrees
 pub type RollLimit = slips.RollLimit
 pub type NeckPitch = slips.NeckPitch
 pub type PitchLimit = slips.PitchLimit
+pub type BlindLimit = legs.BlindLimit
 pub type Turn = correction.Turn
 
 // Works out a calibration from compass readings, in any unit, that were taken while the collar was
@@ -123,4 +130,37 @@ pub fn find_slips(measured: Track, limits: SlipSettings = SlipSettings {}) -> Li
   }
 
   slips.find_slips(measured, limits)
+}
+
+// Compares the steps with the fixes, for each leg from one accepted fix to the next. The fixes are
+// screened as for a path, and the only failure is `:no_fix`.
+pub fn report_legs(
+  measured: Track,
+  given: [Fix],
+  map: MapSettings = MapSettings {},
+  slip_limits: SlipSettings = SlipSettings {},
+  limits: LegSettings = LegSettings {},
+) -> LegReport fails PathError {
+  spec count = measured.pitch.size
+  spec reach = route.reach(measured, map)
+
+  // The legs join the accepted fixes in turn.
+  claim if succeeds { result.legs.size == result.accepted.size - 1 }
+  claim if succeeds {
+    every i, leg in result.legs {
+      leg.from == result.accepted[i] and leg.to == result.accepted[i + 1]
+    }
+  }
+
+  // The rules for fixes are those of a path.
+  claim if succeeds { route.is_route(result.accepted, given, count, reach) }
+  claim if succeeds { route.is_longest(result.accepted, given, count, reach) }
+  claim if succeeds { route.lists_each(given, result.accepted, result.rejected) }
+  claim if succeeds {
+    every rejection in result.rejected { route.has_right_reason(rejection, result.accepted, count) }
+  }
+
+  claim if given.any(fix => 0 <= fix.sample < count) { succeeds } else { fails :no_fix }
+
+  legs.report(measured, given, map, slip_limits, limits)
 }

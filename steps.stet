@@ -88,6 +88,26 @@ pub simd fn total(steps: Steps) -> Travel {
   Travel { offset: vec2(math.sum(east), math.sum(north)), distance: math.sum(distance) }
 }
 
+// What some steps leave unknown: the distance that had no heading, and how many had no speed.
+pub data Gaps { distance: F64, samples: Int }
+
+// This adds in the order that `total` does, so that its distance is never the greater.
+pub simd fn gaps_in(steps: Steps) -> Gaps {
+  simd512.enable()
+  var distance = [0.0; block_size], samples = 0
+  for at in 0..steps.heading.size by block_size {
+    block = steps.between(at, min(at + block_size, steps.heading.size))
+    samples += block.speed.count(speed => speed.is_nan())
+    if is_rest(block) { continue }
+    for i, speed in block.speed {
+      is_blind = block.heading[i].is_nan() & (not speed.is_nan())
+      distance[i] += F64(if is_blind { speed } else { 0.0 }) * steps.scale
+    }
+  }
+
+  Gaps { distance: math.sum(distance), samples }
+}
+
 // The path went beyond what an i32 can hold.
 pub data OffMap {}
 
