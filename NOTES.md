@@ -60,7 +60,7 @@ There are none.
 - A usable leg's ratio is the distance between its fixes over the length of its summed steps. Its angle is clockwise from those steps to the line from its earlier fix to its later.
 - The factor is the median ratio. The turn is the median angle, from -180 to 180, with each taken within 180° of their mean direction, or of 0 if they cancel. They cancel if their unit vectors average under 0.00001 in length, which allows for the headings' rounding. The median of an even count is halfway between the middle two, and every leg counts equally.
 - A usable leg agrees if its summed steps, multiplied and turned, miss by no more than `max_miss` (0.5) times the distance between its fixes. Rounding counts as a miss, so a `max_miss` of 0 is nearly always refused.
-- Learning fails with `:too_few_legs` if fewer than `min_legs` (10) are usable. Otherwise it fails with `:legs_disagree` unless more than half of them agree, or if settings are so extreme that there's no positive, finite factor.
+- Learning fails with `:too_few_legs` if fewer than `min_legs` (10) are usable. Otherwise it fails with `:legs_disagree` unless more than half of them agree, or if absurd settings make the legs' lengths overflow.
 
 **Corrections**
 - A correction multiplies each speed by its factor, up to the top speed, and turns each heading clockwise. Rests stay rests, what's missing stays missing, and pitch, roll, slips and the track's settings don't change.

@@ -4,6 +4,7 @@
 //     calibration = collar.calibrate(turned_every_way)
 //     var track = collar.Track.new(collar.Settings { samples_per_second: 25.0, calibration })
 //     track.add(readings)
+//     track.correct(collar.learn_correction(track, fixes).correction)
 //     path = collar.sketch_path(track, fixes)
 //     slips = collar.find_slips(track)
 
@@ -12,10 +13,12 @@ pub module
 import ./compass
 import ./correction
 import ./fixes
+import ./learning
 import ./legs
 import ./mounting
 import ./path
 import ./readings
+import ./rules/agreement
 import ./rules/coverage
 import ./rules/pace
 import ./rules/route
@@ -53,6 +56,8 @@ pub type Leg = legs.Leg
 pub type Verdict = legs.Verdict
 pub type LegReport = legs.LegReport
 pub type LegSettings = legs.LegSettings
+pub type Learned = learning.Learned
+pub type LearningError = learning.LearningError
 
 // A setting outside its range panics, so test one that comes from a file, as in `Positive.of(x)`.
 pub type Positive = settings.Positive
@@ -65,6 +70,7 @@ pub type RollLimit = slips.RollLimit
 pub type NeckPitch = slips.NeckPitch
 pub type PitchLimit = slips.PitchLimit
 pub type BlindLimit = legs.BlindLimit
+pub type LegCount = legs.LegCount
 pub type Turn = correction.Turn
 
 // Works out a calibration from compass readings, in any unit, that were taken while the collar was
@@ -163,4 +169,38 @@ pub fn report_legs(
   claim if given.any(fix => 0 <= fix.sample < count) { succeeds } else { fails :no_fix }
 
   legs.report(measured, given, map, slip_limits, limits)
+}
+
+// Learns how far out the track's speeds and headings are, from the legs that `report_legs` finds
+// usable. Pass the correction to `Track.correct`.
+pub fn learn_correction(
+  measured: Track,
+  given: [Fix],
+  map: MapSettings = MapSettings {},
+  slip_limits: SlipSettings = SlipSettings {},
+  limits: LegSettings = LegSettings {},
+) -> Learned fails PathError | LearningError {
+  claim (fails :no_fix) == not given.any(fix => 0 <= fix.sample < measured.pitch.size)
+  claim if report_legs(measured, given, map, slip_limits, limits) returns report {
+    usable = agreement.usable(report.legs)
+    (fails :too_few_legs) == (usable.size < limits.min_legs)
+  }
+
+  // The counts are right, and more than half of the usable legs agree. That's checked on every
+  // call.
+  claim if succeeds { 2 * result.agreeing > result.usable }
+  claim if succeeds and report_legs(measured, given, map, slip_limits, limits) returns report {
+    usable = agreement.usable(report.legs)
+    result.usable == usable.size
+      and result.agreeing == usable.count(leg => {
+        agreement.agrees(leg, result.correction, map.units_per_meter, limits.max_miss)
+      })
+  }
+
+  // No fix is dropped without the caller's being told.
+  claim if succeeds and report_legs(measured, given, map, slip_limits, limits) returns report {
+    result.rejected == report.rejected
+  }
+
+  learning.learn(report_legs(measured, given, map, slip_limits, limits), map, limits)
 }

@@ -7,9 +7,16 @@ test "a refusal has a message that says what to do" {
   var messages = List<Text>()
   _ = calibrate(ring.axes()) catch e { messages.push("{e}") }
   _ = sketch_path(track_of([]), []) catch e { messages.push("{e}") }
+  (walk, origin) = (track_of(List.filled(201, Truth {})), Fix { sample: 0, east: 0, north: 0 })
+  _ = learn_correction(walk, []) catch e { messages.push("{e}") }
+  _ = learn_correction(walk, [origin]) catch e { messages.push("{e}") }
+  messages.push("{LearningError.legs_disagree}")
   expect messages == [
     "the readings cover too few directions, so turn the collar every way",
     "no fix falls within the recording",
+    "no fix falls within the recording",
+    "too few legs are usable, and report_legs shows why",
+    "the legs disagree, so no one correction suits the track",
   ]
 }
 

@@ -4,16 +4,25 @@ import parallel
 import vectors { Vec2, vec2 }
 import ./fixes { Fix, Rejection }
 import ./path { MapSettings, PathError }
+import ./settings { NotNegative }
 import ./slips { Slip, SlipSettings }
 import ./steps { Steps }
 import ./track { Track }
 
 pub type BlindLimit = F64 where 0.0 <= it <= 1.0
+pub type LegCount = Int where it >= 1
 
 pub data LegSettings {
   // The greatest part of a leg's distance that may have no heading, and of its samples that may
   // have no speed.
   max_blind: BlindLimit = 0.1,
+
+  // A leg agrees with a correction if it then misses by no more than this many times the distance
+  // between its fixes.
+  max_miss: NotNegative = 0.5,
+
+  // The fewest usable legs that a correction is learned from.
+  min_legs: LegCount = 10,
 }
 
 // A leg gets the first of these that applies.
