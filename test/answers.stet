@@ -5,17 +5,16 @@ import collar { Axes, Fix, MapSettings, Mounting, Readings, Settings, Site, Slip
 import ../demo/deer
 
 fn main() {
-  track = measure()
+  var track = measure()
   last = track.size() - 1
-  for column in [track.pitch[..], track.roll[..], track.heading[..], track.speed[..]] {
-    Console.print("column: {digest(column.map(value => value.bits()))}")
-  }
-
+  print_columns(track)
   for spacing in [7, 9000, 1_000_003] {
     fixes = List.filled_by(last / spacing + 1, n => fix_at(n * spacing, i32(n % 40)))
     for units_per_meter in [1.0, 1000.0] {
       print_path(track, fixes, MapSettings { units_per_meter })
     }
+
+    print_legs(track, fixes)
   }
 
   // The collar's speeds rule out some of these.
@@ -41,6 +40,10 @@ fn main() {
   }
 
   print_slips(track, SlipSettings { neck_pitch: 40.0 })
+
+  track.correct(collar.Correction { factor: 1.7, turn: -140.0 })
+  track.add(deer.outing().readings())
+  print_columns(track)
 }
 
 // Forty of the demo's outings, each cut into two batches at a different place.
@@ -63,6 +66,18 @@ fn measure() -> Track {
 }
 
 fn fix_at(sample: Int, east: i32) -> Fix { Fix { sample, east, north: east / 3 } }
+
+fn print_columns(track: Track) {
+  for column in [track.pitch[..], track.roll[..], track.heading[..], track.speed[..]] {
+    Console.print("column: {digest(column.map(value => value.bits()))}")
+  }
+}
+
+fn print_legs(track: Track, fixes: [Fix]) {
+  legs = collar.report_legs(track, fixes).legs
+  text = "{legs}"
+  Console.print("{legs.size} legs: {digest(text.bytes.map(byte => u32(byte)))}")
+}
 
 fn print_path(track: Track, fixes: [Fix], map: MapSettings) {
   path = collar.sketch_path(track, fixes, map) catch e {

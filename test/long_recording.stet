@@ -65,6 +65,23 @@ fn main() {
       Int(path.east[i] - path.east[i - 1]).abs() + Int(path.north[i] - path.north[i - 1]).abs()
     check(moved <= 2, "the length of a step")
   }
+
+  // The deer is a tenth faster than the default gait supposes.
+  report = timed("legs", samples, () => collar.report_legs(track, fixes))
+  learned = timed("learning", samples, () => collar.learn_correction(track, fixes))
+  check(report.accepted == path.accepted and report.legs.size == path.accepted.size - 1, "legs")
+  check(report.legs.count(leg => leg.verdict == :slipped) == 2 * laps, "slipped legs")
+  check(learned.correction.factor.is_near(1.1, 0.02), "the factor")
+  check(learned.correction.turn.is_near(0.0, 1.0), "the turn")
+
+  _ = timed("correction", samples, () => {
+    track.correct(learned.correction)
+    track.size()
+  })
+
+  left = collar.learn_correction(track, fixes).correction
+  check(left.factor.is_near(1.0, 0.001) and left.turn.is_near(0.0, 0.01), "what's left to correct")
+  check(collar.find_slips(track) == slips, "slips after a correction")
 }
 
 fn check(is_right: Bool, what: Str) {

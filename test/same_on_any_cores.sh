@@ -16,6 +16,7 @@ stet build test/answers.stet -o "$work/answers"
 STET_CORES=1 "$work/answers" > "$work/one"
 test "$(grep -c '^path through' "$work/one")" -eq 8
 test "$(grep -c '^no path' "$work/one")" -eq 2
+test "$(grep -c ' legs: ' "$work/one")" -eq 3
 
 for cores in 2 3 4 256; do
   echo "comparing up to $cores cores with 1"
