@@ -10,6 +10,28 @@ pub type Turn = F64 where -180.0 <= it <= 180.0
 // What speeds are multiplied by, and the degrees by which headings are turned clockwise.
 pub data Correction { factor: Positive, turn: Turn }
 
+pub fn apply_all(
+  corrections: [Correction],
+  top_speed: F64,
+  edit heading: [F32],
+  edit speed: [F32],
+) {
+  require speed.size == heading.size
+  claim every i in 0..heading.size {
+    measured = ((old heading)[i], (old speed)[i])
+    identical((heading[i], speed[i]), after_all(measured, corrections, top_speed))
+  }
+
+  for _at, change in corrections {
+    invariant every i in 0..heading.size {
+      measured = ((old heading)[i], (old speed)[i])
+      identical((heading[i], speed[i]), after_all(measured, corrections[.._at], top_speed))
+    }
+
+    change.apply(top_speed, edit heading, edit speed)
+  }
+}
+
 // Fewer samples than this are done sooner on one core than they can be shared out.
 const min_shared_samples = 1 << 15
 const part_size = 4096
@@ -66,6 +88,9 @@ pub inline fn Correction.scaled(self, speed: F32, top_speed: F64) -> F32 {
 
 // What a measured heading and speed become, after each of these corrections in turn.
 pub spec fn after_all(motion: (F32, F32), corrections: [Correction], top_speed: F64) -> (F32, F32) {
+  claim if motion.0.is_nan() { result.0.is_nan() }
+  claim if 0.0 <= motion.0 < 360.0 { 0.0 <= result.0 < 360.0 }
+
   last = corrections.last() else return motion
   (heading, speed) = after_all(motion, corrections[..corrections.size - 1], top_speed)
   (last.turned(heading), last.scaled(speed, top_speed))

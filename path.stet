@@ -91,6 +91,7 @@ pub fn sketch(track: Track, given: [Fix], map: MapSettings = MapSettings {}) -> 
 pub fn screen(track: Track, given: [Fix], map: MapSettings) -> Screened fails PathError {
   spec count = track.pitch.size
   spec limit = route.reach(track, map)
+  claim (fails :no_fix) == not given.any(fix => 0 <= fix.sample < count)
 
   scale = map.units_per_meter / track.settings.samples_per_second
   reach = Reach {

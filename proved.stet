@@ -1,7 +1,9 @@
 // Claims that take more than one call of the package, or that are about a particular input.
 
 import vectors { vec3 }
-import ./collar { Axes, Fix, MapSettings, Readings, Settings, Track }
+import ./collar { Axes, Correction, Fix, LegSettings, MapSettings, Readings, Settings }
+import ./collar { SlipSettings, Track }
+import ./rules/agreement
 import ./rules/field as field_rules
 
 // Swapping any implausible fields for other implausible ones changes nothing in the track, and so
@@ -50,6 +52,67 @@ spec fn differs_only_where_implausible(
       or not (field_rules.is_plausible(settings, readings, i)
         or field_rules.is_plausible(settings, other, i))
   }
+}
+
+// A batch gives exactly the same track whether it's added before a correction or after.
+pub fn later_samples_are_corrected_alike(
+  earlier: Track,
+  readings: Readings,
+  change: Correction,
+) -> ProofOnly<Bool> {
+  claim result
+
+  var one = copy earlier, other = copy earlier
+  one.add(readings)
+  one.correct(change)
+  other.correct(change)
+  other.add(readings)
+  proof_only(identical(one, other))
+}
+
+// The report accepts and rejects the very fixes that the path does.
+pub fn legs_are_screened_as_paths_are(
+  track: Track,
+  fixes: [Fix],
+  map: MapSettings,
+  slips: SlipSettings,
+  limits: LegSettings,
+) -> Bool {
+  claim if succeeds { result }
+
+  path = collar.sketch_path(track, fixes, map)
+  report = collar.report_legs(track, fixes, map, slips, limits)
+  report.accepted == path.accepted and report.rejected == path.rejected
+}
+
+// Two recordings with the same usable legs teach the same, whatever other legs they have.
+pub fn only_usable_legs_have_a_say(
+  one: Track,
+  fixes: [Fix],
+  other: Track,
+  other_fixes: [Fix],
+  map: MapSettings,
+  slips: SlipSettings,
+  limits: LegSettings,
+) -> ProofOnly<Bool> {
+  claim if succeeds { result }
+
+  legs = collar.report_legs(one, fixes, map, slips, limits).legs
+  other_legs = collar.report_legs(other, other_fixes, map, slips, limits).legs
+  lesson = lesson_of(one, fixes, map, slips, limits)
+  other_lesson = lesson_of(other, other_fixes, map, slips, limits)
+  spec is_fair = identical(agreement.usable(legs), agreement.usable(other_legs))
+  proof_only(not is_fair or identical(lesson, other_lesson))
+}
+
+fn lesson_of(
+  track: Track,
+  fixes: [Fix],
+  map: MapSettings,
+  slips: SlipSettings,
+  limits: LegSettings,
+) -> Correction? {
+  collar.learn_correction(track, fixes, map, slips, limits).correction catch _ { none }
 }
 
 // The claims on `calibrate` would let its fit find nothing, ever. So the build tries it on full

@@ -87,9 +87,8 @@ pub fn Track.add(edit self, readings: Readings) {
     edit @speed[start..],
   )
 
-  for change in @corrections {
-    change.apply(@settings.gait.top_speed, edit @heading[start..], edit @speed[start..])
-  }
+  top_speed = @settings.gait.top_speed
+  correction.apply_all(@corrections, top_speed, edit @heading[start..], edit @speed[start..])
 }
 
 // Multiplies each speed by the factor, up to the top speed, and turns each heading clockwise.
