@@ -49,7 +49,7 @@ There are none.
 - Slips are judged 5 seconds of movement at a time, by the mean cosine of the roll, so a spinning collar counts too. Rests are ignored, and a slip can span one. `SlipSettings` changes the limits.
 - A sample whose neck points more steeply than `max_pitch` (70°), up or down, counts as rest when slips are judged, and when bouts are formed.
 - A twitch counts as rest when slips are judged. It's a bout with under 5 seconds of movement, where a pause of over a second ends a bout. So an animal that only ever darts is never judged, and one that scratches on its side for a minute, in longer bouts, has a slip.
-- A slip is only reported. It changes no angle or position.
+- A slip changes no angle or position. It's reported, and its legs aren't learned from.
 
 **Legs**
 - A leg runs from one accepted fix up to, but not including, the next, so one accepted fix gives none. The report and learning both screen fixes as a path does, list the rejected ones (rule 6), and fail with `:no_fix` as it does. Neither fails with `:off_map`.

@@ -33,6 +33,30 @@ fn report(tumble: Axes, readings: Readings, fixes: [Fix]) {
 }
 ```
 
+## Learning the speed and the heading's error
+If you can only guess the gait and the collar's yaw, your fixes can show both. A *leg* runs from one accepted fix to the next, and the usable legs give a factor for speeds and a turn for headings. The readings aren't needed again.
+
+```stet
+import wildlife/collar { Fix, Path, Track }
+
+fn corrected_path(edit track: Track, fixes: [Fix]) -> Path {
+  for leg in collar.report_legs(track, fixes).legs {
+    Console.print("from sample {leg.from.sample}: {leg.verdict}, missed by {leg.miss.round()} m")
+  }
+
+  // This fails if too few legs are usable, or if they disagree.
+  learned = collar.learn_correction(track, fixes)
+  (factor, turn) = (learned.correction.factor, learned.correction.turn)
+  Console.print("speeds × {factor.to_fixed(2)}, headings turned by {turn.round()}°")
+  Console.print("{learned.agreeing} of {learned.usable} usable legs agree")
+
+  track.correct(learned.correction)  // Or your own: collar.Correction { factor: 2.0, turn: -40.0 }
+  collar.sketch_path(track, fixes)
+}
+```
+
+`report_legs` and `learn_correction` take your `MapSettings`, `SlipSettings` and `LegSettings` after the fixes. Corrections add up, so apply each one once. What you learn from a corrected track is what's still left to correct.
+
 ## What goes in
 - **`Axes { x, y, z }`** borrows three columns of F32s. All sensors share the collar's right-handed axes: x forward, y left and z up, if it's mounted straight.
 - **`Readings { gravity, movement, field }`** has evenly spaced samples. Gravity and movement are in g, and a level collar's gravity is (0, 0, 1). The field is in any unit.
@@ -41,6 +65,8 @@ fn report(tumble: Axes, readings: Readings, fixes: [Fix]) {
 - **`Gait`** turns the movement's strength into speed. Its defaults are only a start, so fit them to your species.
 - **`MapSettings`** says which fixes to believe. Between two of them, each sample allows `creep_speed` (0.25 m/s) plus `speed_margin` (4) times its estimated speed, up to the top speed. Set `speed_margin` to none if the animal is carried or drifts, as in a truck, on ice or in a current. Its collar then shows too little movement, and good fixes would be rejected.
 - **`SlipSettings`** says what counts as a slip. Set `neck_pitch` if the neck doesn't lie along the animal's forward axis as it stands, such as 60 for one that rises at 60°, or slips can be missed. The readings can't show it, and `Mounting` doesn't set it, though for a collar that sits square on the neck it's the mounting's pitch. Nothing is judged while the neck is steeper than `max_pitch` (70°), so raise that for a neck that's usually so steep.
+- **`LegSettings`** says what to learn from. A leg is blind if over `max_blind` (0.1) of its distance has no heading, or of its samples no speed. Learning needs `min_legs` (10) usable legs, and more than half of them have to agree, by missing no more than `max_miss` (0.5) times the distance between their fixes once they're corrected.
+- **`Correction { factor, turn }`** has any positive, finite factor, and a clockwise turn from -180 to 180 degrees.
 
 A setting outside its range, or columns of unequal sizes, will panic. Test a number from a file first, as in `collar.Positive.of(rate)`.
 
@@ -51,10 +77,17 @@ A setting outside its range, or columns of unequal sizes, will panic. Test a num
 | `track.at(sample)` | Pitch (nose up), roll (right side down) and heading (clockwise from the map's north) in degrees, and speed in m/s. Each is none if the sample can't supply it. `track.heading` and the other columns have NaN there. |
 | `sketch_path(track, fixes)` | A position for each sample, the accepted fixes, and the rejected ones with a reason. It fails with `:no_fix` or `:off_map`. |
 | `find_slips(track)` | The stretches in which the animal moved with its collar turned around its neck. |
+| `report_legs(track, fixes)` | The accepted and rejected fixes, and the `legs`. Each has its fixes `from` and `to`, `walked`, `walked_without_heading`, `samples_without_speed`, its summed steps `east` and `north`, their `miss`, and a `verdict` of `:slipped`, `:blind`, `:short` or `:usable`. Distances are in meters. It fails with `:no_fix`. |
+| `learn_correction(track, fixes)` | A `correction`, how many legs were `usable`, how many are `agreeing`, and the rejected fixes. It fails with `:no_fix`, `:too_few_legs` or `:legs_disagree`. |
+| `track.correct(correction)` | Multiplies speeds, up to the top speed, and turns headings, for the samples so far and those added later. `track.corrections` lists what's been applied. |
 
 NOTES.md has the exact rules.
 
 ## Limits
+- One correction serves the whole track, so it can't follow a gait or a collar that changes along the way.
+- A correction can't tell a turned collar from a wrong declination.
+- Fixes are screened by the speeds before they're corrected. If the animal may be over four times as fast as your gait says, learn with a larger `speed_margin`, or good fixes will be rejected.
+- A speed that was cut to the top speed isn't restored by a smaller factor.
 - Of two fixes that contradict each other, with nothing else to decide, the earlier wins.
 - On a coarse map, `fix_error` has to include the rounding to whole units.
 - An animal that only ever darts isn't judged for slips by default. Lower `min_bout_seconds` for one.
@@ -62,18 +95,29 @@ NOTES.md has the exact rules.
 - Up to 1 compass reading in 200 may be a spike. But a burst of them that outnumbers the good readings in its direction still gets a calibration refused.
 
 ## What's proved
-The claims are on the calls that you make, in collar.stet and track.stet, and in proved.stet. Their terms are defined in rules/, apart from the code that they judge. The exceptions are the compass's fit and the neck's angles, which the claims take from the code.
+The claims are on the calls that you make, in collar.stet and track.stet, and in proved.stet. Their terms are defined in rules/, apart from the code that they judge. The exceptions are the compass's fit, the neck's angles and each leg's sums and verdict, which the claims take from the code.
 
 **The track**
 - A sample has no heading if its calibrated field has the wrong strength or dip for your settings. Otherwise it has one from 0 to under 360, unless its gravity is unusable, or it or the field is nearly vertical. Those limits are as F32s work them out. That the heading is the right one is only tested.
 - An implausible field never steers the path. Replace it with any other implausible one, and you get exactly the same track and path.
-- `add` keeps all of the earlier samples, and a new sample's values depend only on its own readings and your settings. `at` shows what the columns hold.
+- `add` keeps all of the earlier samples, and a new sample's values depend only on its own readings, your settings and the track's corrections. `at` shows what the columns hold.
+
+**Corrections**
+- Each heading is turned to within 0.0001°, and stays from 0 to under 360. Each speed is multiplied, up to the top speed, wherever the answer is from 1e-38 to 1e38.
+- Rests stay rests, a moving sample stays moving, what's missing stays missing, and pitch and roll don't change. That slips then don't change is only tested.
+- A batch gives exactly the same track whether it's added before a correction or after.
+- All that's proved or checked of headings, paths and slips covers corrected tracks too.
 
 **The path**
 - It has a position for every sample, and passes exactly through every accepted fix.
 - The accepted fixes are ones that you gave, and the animal could have visited them in turn, going by its collar's speeds. No larger set of your fixes is like that. What each sample allows is rounded up, to a whole number of parts in 2^52 of the top speed. That this matches a plain sum in meters is only tested.
 - Each fix is listed as accepted or rejected, as many times as you gave it. A reason rightly says whether the fix is outside the recording, or shares its sample with an accepted one.
 - It fails with `:no_fix` exactly when no fix is within the recording. When it fails with `:off_map` is only tested.
+
+**Legs and learning**
+- The report accepts and rejects the same fixes as the path, and its legs join the accepted ones in turn. It fails exactly when no fix is within the recording. Learning then fails too, and otherwise lists the same rejected fixes with its correction.
+- A leg that the report doesn't call usable has no say. With the same settings, two recordings with the same usable legs give the same correction, or both give none. The legs' sums and verdicts are only tested.
+- Learning fails with `:too_few_legs` exactly when fewer than `min_legs` are usable, and its counts of usable and agreeing legs are right.
 
 **Slips**
 - An animal has no slips if its neck is upright in every sample that has a speed above 0 and isn't steeper than `max_pitch`, however it's rolled in the others. Upright is just under `max_roll`: 29.98° for the usual 30°. With a `neck_pitch` of 0, that goes by the track's own angles. For any other, working out the neck's angles is only tested. So is ignoring twitches, and finding a real slip.
@@ -82,6 +126,7 @@ The claims are on the calls that you make, in collar.stet and track.stet, and in
 The proofs show that these checks can't be skipped.
 - A calibration is only returned if its scatter is within your limit, and each of 2,000 directions around the sphere has readings within 38° of it, most of which are within 1.5 times that limit of the sphere and aren't spikes. Spikes are left out of the scatter only if they're at most 1 reading in 200, and never out of the coverage. It's also proved that finite readings are accepted if their fit passes that and `max_stretch`, and that one sample of three full turns does. The fit itself is otherwise only tested, and these checks alone would let through one that's several degrees out.
 - The path doesn't jump, even to reach a fix. Along each axis, no step is longer than 2.001 times the distance walked in it, plus an even share of the way between the fixes on either side, plus rounding. That's 1.1 map units, and one more for each million samples in the stretch. A jump would be a bug, and panics, unless the map's units are too small for the steps (NOTES.md).
+- A correction is only learned if more than half of the usable legs agree with it. That it's the medians, and isn't refused when they do agree, is only tested.
 
 ## What's only tested
 - Angles are within 0.01° of a plain F64 version (plain.tests), and match a simulated animal's. Within rounding of a limit, the two may disagree on whether there's an angle.
@@ -89,6 +134,7 @@ The proofs show that these checks can't be skipped.
 - Of two equally large sets of fixes, the shorter route wins.
 - Good readings are calibrated accurately, even with junk or a long wait on the bench among them. Forgiven spikes of any size leave exactly the calibration that the other readings give. One or two circles of readings are refused, and so is a level turn with junk or spikes. Every direction is within 4° of one of the 2,000.
 - Speeds, and finding slips on any neck. Twitches change no slip, and a steep posture is the same as a rest.
+- Legs and learned corrections match plain versions. After a learned correction is applied, most of the usable legs do end near their fixes.
 - The fast loops give exactly the positions and slips that going a sample at a time does, however the work is divided.
 - Real threads give the answers that one core does (test/same_on_any_cores.sh). The proofs assume that.
 
@@ -97,9 +143,11 @@ All of the test data is simulated. Indexes and sums that aren't proved are check
 ## Speed
     stet build test/study.stet -o tmp/study && tmp/study
 
-That takes six collars through the package, each with 30 days at 25 Hz (65 million samples) that are added an hour at a time. On four cores with AVX-512 they take about 1.5 s in all: posture is 2.4 ns a sample, the path 1.1 and slips 0.3, or about twice that with a `neck_pitch`. Much of that is the system supplying fresh memory, so it varies from run to run. On one core it's about 4 s, and AVX2 is nearly as fast as AVX-512. test/long_recording.stet runs a year at 10 Hz in 1.5 to 4 s.
+That takes six collars through the package, each with 30 days at 25 Hz (65 million samples) that are added an hour at a time. On four cores with AVX-512 they take about 1.5 s in all: posture is 2.4 ns a sample, the path 1.1 and slips 0.3, or about twice that with a `neck_pitch`. Much of that is the system supplying fresh memory, so it varies from run to run. On one core it's about 4 s, and AVX2 is nearly as fast as AVX-512. test/long_recording.stet runs a year at 10 Hz through those in 1.5 to 4 s.
 
-`add`, `sketch_path` and `find_slips` share large inputs among the cores, and give the same answers on any number of them. `STET_CORES` sets a limit. A batch of under 8,192 samples stays on one core, and so does each stretch between two fixes.
+`report_legs` and `learn_correction` each take about 1.2 ns a sample there, which is less than a path and slips together. With millions of legs of only ten samples, learning takes about 1.6 times as long as those two. `correct` takes 0.3 ns a sample, and each correction adds a pass like that to later batches.
+
+`add`, `correct`, `sketch_path`, `find_slips`, `report_legs` and `learn_correction` share large inputs among the cores, and give the same answers on any number of them. `STET_CORES` sets a limit. A batch of under 8,192 samples stays on one core, and so does each stretch between two fixes.
 
 The check for jumps is a few percent of the path's time, or about a fifth if steps are longer than a map unit.
 
