@@ -22,14 +22,7 @@ pub fn apply_all(
     identical((heading[i], speed[i]), after_all(measured, corrections, top_speed))
   }
 
-  for _at, change in corrections {
-    invariant every i in 0..heading.size {
-      measured = ((old heading)[i], (old speed)[i])
-      identical((heading[i], speed[i]), after_all(measured, corrections[.._at], top_speed))
-    }
-
-    change.apply(top_speed, edit heading, edit speed)
-  }
+  for change in corrections { change.apply(top_speed, edit heading, edit speed) }
 }
 
 // Fewer samples than this are done sooner on one core than they can be shared out.
