@@ -17,6 +17,8 @@ There are none.
 11. I never learn a correction unless more than half of my usable legs agree with it.
 12. A leg that isn't usable has no say in my correction.
 13. Every rule about headings and paths holds for a corrected track too.
+14. Each point of my thinned path is exactly where the full path is at its sample.
+15. My thinned path is never further than my tolerance from the full one.
 
 ## Other rules
 **Calibration**
@@ -67,3 +69,9 @@ There are none.
 - However extreme the factor, a moving sample's speed stays above 0 and finite. Rounded to 0 it would be a rest, and slips would change.
 - Samples that are added later go through each correction in turn, so they get exactly the values that they'd have got if added first. A speed that was cut to the top speed stays cut: 8 m/s corrected by 3 and then by 0.5 is 10, not 12.
 - Paths, screening, legs and learning go by the corrected values. So what's learned from a corrected track is a further correction.
+
+**Thinning**
+- Between two points the animal is taken to move in a straight line at a steady speed. Rule 15 compares that with the full path at each sample, by the distance in a straight line, and allows a thousandth of a map unit for rounding.
+- The points are in order of time, from the first sample to the last, and no sample comes twice. The same path and tolerance always give the same points, and thinning never fails.
+- There needn't be the fewest points possible, but there are no more than the fewest that would do for half the tolerance. So with a tolerance of 0, they're the two ends and each sample at which the step changes.
+- Accepted fixes aren't treated specially, so a thinned path may miss one by up to the tolerance. Rule 1 is about the full path.
