@@ -6,6 +6,7 @@
 //     track.add(readings)
 //     track.correct(collar.learn_correction(track, fixes).correction)
 //     path = collar.sketch_path(track, fixes)
+//     points = collar.thin_path(path, 5.0)
 //     slips = collar.find_slips(track)
 
 pub module
@@ -25,6 +26,7 @@ import ./rules/route
 import ./rules/upright
 import ./settings
 import ./slips
+import ./thinning
 import ./track
 
 pub type Axes = readings.Axes
@@ -48,6 +50,7 @@ pub type Reason = fixes.Reason
 pub type MapSettings = path.MapSettings
 pub type Path = path.Path
 pub type PathError = path.PathError
+pub type Point = thinning.Point
 
 pub type Slip = slips.Slip
 pub type SlipSettings = slips.SlipSettings
@@ -119,6 +122,13 @@ pub fn sketch_path(measured: Track, given: [Fix], map: MapSettings = MapSettings
   claim (fails :no_fix) == not given.any(fix => 0 <= fix.sample < count)
 
   path.sketch(measured, given, map)
+}
+
+// Returns a few of the path's positions, from its first sample to its last. An animal that went
+// straight from each to the next, at a steady speed, would be within `tolerance` map units of the
+// full path at every sample.
+pub fn thin_path(full: Path, tolerance: NotNegative) -> List<Point> {
+  thinning.thin(full.east, full.north, tolerance)
 }
 
 // Returns the stretches where the collar seems to have turned around the neck, in order of time.

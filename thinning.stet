@@ -1,0 +1,50 @@
+// Thins a path to a few points, with a straight line at a steady speed from each to the next.
+
+import ./settings { NotNegative }
+
+// Where the full path is at a sample, in whole map units.
+pub data Point { sample: Int, east: i32, north: i32 }
+
+pub fn thin(east: [i32], north: [i32], tolerance: NotNegative) -> List<Point> {
+  require east.size > 0, north.size == east.size
+
+  var points: List<Point> = [Point { sample: 0, east: east[0], north: north[0] }], at = 0
+  while at < east.size - 1 {
+    at += line_end(east[at..], north[at..], tolerance)
+    points.push(Point { sample: at, east: east[at], north: north[at] })
+  }
+
+  points
+}
+
+// Returns a sample that a line from the first one fits as far as, though a line to the next sample
+// doesn't. It doubles the line and then bisects, so each sample is only looked at a few dozen times
+// at worst. Splitting at the furthest sample, as is usual, is quadratic for an animal that paces.
+fn line_end(east: [i32], north: [i32], tolerance: NotNegative) -> Size {
+  require east.size > 1, north.size == east.size
+
+  var near = 1, far = east.size
+  while near + 1 < far {
+    end = if far == east.size { min(2 * near, far - 1) } else { (near + far) / 2 }
+    if line_fits(east[..end + 1], north[..end + 1], tolerance) { near = end } else { far = end }
+  }
+
+  near
+}
+
+// Whether a line from the first position to the last is within the tolerance at every sample.
+fn line_fits(east: [i32], north: [i32], tolerance: NotNegative) -> Bool {
+  require east.size > 1, north.size == east.size
+
+  last = east.size - 1
+  (start_east, start_north) = (F64(east[0]), F64(north[0]))
+  eastward = (F64(east[last]) - start_east) / F64(last)
+  northward = (F64(north[last]) - start_north) / F64(last)
+  for i in 1..last {
+    x = (F64(east[i]) - start_east) - eastward * F64(i)
+    y = (F64(north[i]) - start_north) - northward * F64(i)
+    if x * x + y * y > tolerance * tolerance { return false }
+  }
+
+  true
+}
