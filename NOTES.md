@@ -73,5 +73,5 @@ There are none.
 **Thinning**
 - Between two points the animal is taken to move in a straight line at a steady speed. Rule 15 compares that with the full path at each sample, by the distance in a straight line, and allows a thousandth of a map unit for rounding.
 - The points are in order of time, from the first sample to the last, and no sample comes twice. The same path and tolerance always give the same points, and thinning never fails.
-- There needn't be the fewest points possible, but there are no more than the fewest that would do for half the tolerance. So with a tolerance of 0, they're the two ends and each sample at which the step changes.
+- There needn't be the fewest points possible, but rounding aside, there are no more than the fewest that would do for half the tolerance. So with a tolerance of 0, they're the two ends and each sample at which the step changes.
 - Accepted fixes aren't treated specially, so a thinned path may miss one by up to the tolerance. Rule 1 is about the full path.

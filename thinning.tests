@@ -1,3 +1,6 @@
+import random { Rng }
+import sim
+import tasks
 import ./collar { Fix, MapSettings, Path, Track }
 import ./world { Truth, track_of }
 
@@ -79,4 +82,89 @@ test "a circle takes few points, in any unit and anywhere on the map" {
   expect thinned(collar.sketch_path(track, [fix]), 5.0).size <= 80
   fine = MapSettings { units_per_meter: 10.0 }
   expect thinned(collar.sketch_path(track, [fix], fine), 50.0).size <= 80
+}
+
+// One column of a path: spells of rest, steady movement and jitter, from a crawl up to steps that
+// cross the whole map. It stays at the map's edge if it gets there.
+fn any_column(edit rng: Rng, size: Size) -> List<i32> {
+  var place = pick(edit rng, [0.0, 2e9, -2e9]), pace = 0.0, jitter = 0.0
+  change = pick(edit rng, [0.002, 0.05, 0.5])
+  List.filled_by(size, i => {
+    if i == 0 or rng.chance(change) {
+      pace = pick(edit rng, [0.0, 0.0, 0.04, 1.0, 30.0, 1e6]) * rng.normal()
+      jitter = pick(edit rng, [0.0, 0.0, 0.0, 0.0, 0.0, 1.0, 3.0, 4e9])
+    }
+
+    place += pace
+    i32((place + jitter * rng.normal()).to_int_clamped(i32.min_value(), i32.max_value()))
+  })
+}
+
+fn pick(edit rng: Rng, choices: [F64]) -> F64 { rng.choice(choices) else panic("no choices") }
+
+const tolerances = [0.0, 1e-300, 0.5, 1.0, 5.0, 300.0, 4e9, 1e200, F64.max_value()]
+
+test "any path is thinned within any tolerance" (seed: u64) {
+  var rng = random.new(seed)
+  size = 1 + rng.below(if rng.chance(0.5) { 20 } else { 1500 })
+  (east, north) = (any_column(edit rng, size), any_column(edit rng, size))
+  for tolerance in tolerances {
+    expect_rules(thin(east, north, tolerance), east, north, tolerance)
+  }
+}
+
+test "one stray sample is kept, wherever it is" {
+  (still, at) = (List.filled(600, i32.max_value()), each(1..599))
+  var stray = copy still
+  stray[at] -= 1
+  expect thin(stray, still, 0.4).any(point => point.sample == at)
+  expect thin(still, stray, 0.4).any(point => point.sample == at)
+}
+
+test "distance is in a straight line, and may equal the tolerance" {
+  expect thin([0, 3, 0], [0, 4, 0], 5.0).size == 2
+  expect thin([0, 3, 0], [0, 4, 0], 4.998).size == 3
+  (low, high) = (i32.min_value(), i32.max_value())
+  expect thin([low, high, low], [high, low, high], 6_074_000_998.54).size == 2
+  expect thin([low, high, low], [high, low, high], 6_074_000_998.53).size == 3
+}
+
+// The fewest points that would do, found by trying every line.
+fn fewest_points(east: [i32], north: [i32], tolerance: F64) -> Int {
+  var fewest = List.filled_by(east.size, i => i + 1)
+  for to in 1..east.size {
+    for from in 0..to {
+      if fewest[from] + 1 < fewest[to] and worst_distance(east, north, from, to) <= tolerance {
+        fewest[to] = fewest[from] + 1
+      }
+    }
+  }
+
+  fewest[east.size - 1]
+}
+
+test "there are no more points than the fewest for half the tolerance" (seed: u64) {
+  var rng = random.new(seed)
+  size = 1 + rng.below(80)
+  (east, north) = (any_column(edit rng, size), any_column(edit rng, size))
+  tolerance = pick(edit rng, [1.0, 5.0, 300.0, 4e9]) * rng.float()
+  expect thin(east, north, tolerance).size <= fewest_points(east, north, tolerance / 2.0)
+}
+
+test "a tolerance of 0 keeps the ends and each change of step" (seed: u64) {
+  var rng = random.new(seed)
+  size = 1 + rng.below(600)
+  (east, north) = (any_column(edit rng, size), any_column(edit rng, size))
+  corners = List.filled_by(size, i => i).filter(i => {
+    i == 0 or i == size - 1 or worst_distance(east, north, i - 1, i + 1) > 0.0
+  })
+
+  expect thin(east, north, 0.0).map(point => point.sample) == corners
+}
+
+test "a tolerance outside its range panics, like any other bad setting" {
+  sim.allow_panics(1)
+  path = collar.sketch_path(walk([(2, northward)]), [origin])
+  tolerance = each(-1e-300, F64.nan(), F64.infinity())
+  expect tasks.isolated(() => collar.thin_path(path, tolerance)) fails tasks.StopReport { .. }
 }
