@@ -1,5 +1,6 @@
 // Thins a path to a few points, with a straight line at a steady speed from each to the next.
 
+import cpu/simd512
 import ./settings { NotNegative }
 
 // Where the full path is at a sample, in whole map units.
@@ -32,18 +33,28 @@ fn line_end(east: [i32], north: [i32], tolerance: NotNegative) -> Size {
   near
 }
 
+// A line that doesn't fit is given up within this many samples of where it strays.
+const block_size = 256
+
 // Whether a line from the first position to the last is within the tolerance at every sample.
-fn line_fits(east: [i32], north: [i32], tolerance: NotNegative) -> Bool {
+simd fn line_fits(east: [i32], north: [i32], tolerance: NotNegative) -> Bool {
   require east.size > 1, north.size == east.size
 
+  simd512.enable()
   last = east.size - 1
   (start_east, start_north) = (F64(east[0]), F64(north[0]))
   eastward = (F64(east[last]) - start_east) / F64(last)
   northward = (F64(north[last]) - start_north) / F64(last)
-  for i in 1..last {
-    x = (F64(east[i]) - start_east) - eastward * F64(i)
-    y = (F64(north[i]) - start_north) - northward * F64(i)
-    if x * x + y * y > tolerance * tolerance { return false }
+  for at in 1..last by block_size {
+    // A loop that could stop at a stray sample wouldn't be vectorized, so this one only notes it.
+    var strays: u64 = 0
+    for i in at..min(at + block_size, last) {
+      x = (F64(east[i]) - start_east) - eastward * F64(i)
+      y = (F64(north[i]) - start_north) - northward * F64(i)
+      strays |= u64(x * x + y * y > tolerance * tolerance)
+    }
+
+    if strays != 0 { return false }
   }
 
   true
