@@ -23,6 +23,7 @@ import ./rules/agreement
 import ./rules/coverage
 import ./rules/pace
 import ./rules/route
+import ./rules/thinned
 import ./rules/upright
 import ./settings
 import ./slips
@@ -128,6 +129,14 @@ pub fn sketch_path(measured: Track, given: [Fix], map: MapSettings = MapSettings
 // straight from each to the next, at a steady speed, would be within `tolerance` map units of the
 // full path at every sample.
 pub fn thin_path(full: Path, tolerance: NotNegative) -> List<Point> {
+  // The points go from the first sample to the last, and each is exactly where the full path is.
+  claim thinned.spans(result, full.east.size)
+  claim every point in result { thinned.is_on_path(point, full.east, full.north) }
+
+  // Any path can be thinned.
+  claim never panics
+  claim terminates
+
   thinning.thin(full.east, full.north, tolerance)
 }
 

@@ -34,6 +34,7 @@ pub type Path {
   pub readonly rejected: List<Rejection>,
 }
   claim @north.size == @east.size
+  claim @east.size > 0
   claim every fix in @accepted { passes_through(@east, @north, fix) }
 
 spec fn passes_through(east: [i32], north: [i32], fix: Fix) -> Bool {

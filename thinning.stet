@@ -1,6 +1,7 @@
 // Thins a path to a few points, with a straight line at a steady speed from each to the next.
 
 import cpu/simd512
+import ./rules/thinned
 import ./settings { NotNegative }
 
 // Where the full path is at a sample, in whole map units.
@@ -8,9 +9,15 @@ pub data Point { sample: Int, east: i32, north: i32 }
 
 pub fn thin(east: [i32], north: [i32], tolerance: NotNegative) -> List<Point> {
   require east.size > 0, north.size == east.size
+  claim thinned.spans(result, east.size)
+  claim every point in result { thinned.is_on_path(point, east, north) }
 
   var points: List<Point> = [Point { sample: 0, east: east[0], north: north[0] }], at = 0
   while at < east.size - 1 {
+    invariant at < east.size and thinned.spans(points, at + 1)
+    invariant every point in points { thinned.is_on_path(point, east, north) }
+    decreases east.size - at
+
     at += line_end(east[at..], north[at..], tolerance)
     points.push(Point { sample: at, east: east[at], north: north[at] })
   }
@@ -23,6 +30,7 @@ pub fn thin(east: [i32], north: [i32], tolerance: NotNegative) -> List<Point> {
 // at worst. Splitting at the furthest sample, as is usual, is quadratic for an animal that paces.
 fn line_end(east: [i32], north: [i32], tolerance: NotNegative) -> Size {
   require east.size > 1, north.size == east.size
+  claim 0 < result < east.size
 
   var near = 1, far = east.size
   while near + 1 < far {
