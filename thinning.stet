@@ -1,5 +1,7 @@
 // Thins a path to a few points, with a straight line at a steady speed from each to the next.
 
+part proofs/thinning
+
 import cpu/simd512
 import ./rules/thinned
 import ./settings { NotNegative }
@@ -11,14 +13,18 @@ pub fn thin(east: [i32], north: [i32], tolerance: NotNegative) -> List<Point> {
   require east.size > 0, north.size == east.size
   claim thinned.spans(result, east.size)
   claim every point in result { thinned.is_on_path(point, east, north) }
+  claim thinned.stays_near(result, east, north, tolerance)
 
   var points: List<Point> = [Point { sample: 0, east: east[0], north: north[0] }], at = 0
   while at < east.size - 1 {
     invariant at < east.size and thinned.spans(points, at + 1)
     invariant every point in points { thinned.is_on_path(point, east, north) }
+    invariant thinned.stays_near(points, east, north, tolerance)
     decreases east.size - at
 
-    at += line_end(east[at..], north[at..], tolerance)
+    end = line_end(east[at..], north[at..], tolerance)
+    proof line_joins(east, north, at, at + end, tolerance)
+    at += end
     points.push(Point { sample: at, east: east[at], north: north[at] })
   }
 
@@ -31,9 +37,12 @@ pub fn thin(east: [i32], north: [i32], tolerance: NotNegative) -> List<Point> {
 fn line_end(east: [i32], north: [i32], tolerance: NotNegative) -> Size {
   require east.size > 1, north.size == east.size
   claim 0 < result < east.size
+  claim fits(east[..result + 1], north[..result + 1], tolerance)
 
   var near = 1, far = east.size
   while near + 1 < far {
+    invariant 0 < near < far <= east.size and fits(east[..near + 1], north[..near + 1], tolerance)
+
     end = if far == east.size { min(2 * near, far - 1) } else { (near + far) / 2 }
     if line_fits(east[..end + 1], north[..end + 1], tolerance) { near = end } else { far = end }
   }
@@ -47,18 +56,20 @@ const block_size = 256
 // Whether a line from the first position to the last is within the tolerance at every sample.
 simd fn line_fits(east: [i32], north: [i32], tolerance: NotNegative) -> Bool {
   require east.size > 1, north.size == east.size
+  claim if result { fits(east, north, tolerance) }
 
   simd512.enable()
   last = east.size - 1
-  (start_east, start_north) = (F64(east[0]), F64(north[0]))
-  eastward = (F64(east[last]) - start_east) / F64(last)
-  northward = (F64(north[last]) - start_north) / F64(last)
   for at in 1..last by block_size {
+    invariant fits_up_to(min(at, last), east, north, tolerance)
+
     // A loop that could stop at a stray sample wouldn't be vectorized, so this one only notes it.
     var strays: u64 = 0
     for i in at..min(at + block_size, last) {
-      x = (F64(east[i]) - start_east) - eastward * F64(i)
-      y = (F64(north[i]) - start_north) - northward * F64(i)
+      invariant if strays == 0 { fits_up_to(i, east, north, tolerance) }
+
+      (x, y) = (miss(east, i), miss(north, i))
+      proof small_misses_are_near(east, north, i, tolerance)
       strays |= u64(x * x + y * y > tolerance * tolerance)
     }
 
@@ -66,4 +77,13 @@ simd fn line_fits(east: [i32], north: [i32], tolerance: NotNegative) -> Bool {
   }
 
   true
+}
+
+// How far one column of a path is from the line between its ends, at sample i.
+inline fn miss(column: [i32], i: Size) -> F64 {
+  require i < column.size
+
+  (start, last) = (F64(column[0]), column.size - 1)
+  pace = (F64(column[last]) - start) / F64(last)
+  (F64(column[i]) - start) - pace * F64(i)
 }
