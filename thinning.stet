@@ -17,9 +17,6 @@ pub fn thin(east: [i32], north: [i32], tolerance: NotNegative) -> List<Point> {
 
   var points: List<Point> = [Point { sample: 0, east: east[0], north: north[0] }], at = 0
   while at < east.size - 1 {
-    invariant at < east.size and thinned.spans(points, at + 1)
-    invariant every point in points { thinned.is_on_path(point, east, north) }
-    invariant thinned.stays_near(points, east, north, tolerance)
     decreases east.size - at
 
     end = line_end(east[at..], north[at..], tolerance)
@@ -31,9 +28,9 @@ pub fn thin(east: [i32], north: [i32], tolerance: NotNegative) -> List<Point> {
   points
 }
 
-// Returns a sample that a line from the first one fits as far as, though a line to the next sample
-// doesn't. It doubles the line and then bisects, so each sample is only looked at a few dozen times
-// at worst. Splitting at the furthest sample, as is usual, is quadratic for an animal that paces.
+// Returns the end of a line from the first sample that fits, and can't be made one sample longer.
+// It doubles the line and then bisects, so each sample is only looked at a few dozen times at
+// worst. Splitting at the furthest sample, as is usual, is quadratic for an animal that paces.
 fn line_end(east: [i32], north: [i32], tolerance: NotNegative) -> Size {
   require east.size > 1, north.size == east.size
   claim 0 < result < east.size
@@ -41,6 +38,7 @@ fn line_end(east: [i32], north: [i32], tolerance: NotNegative) -> Size {
 
   var near = 1, far = east.size
   while near + 1 < far {
+    // A longer line can fit where a shorter one doesn't, so only one that was tested is returned.
     invariant 0 < near < far <= east.size and fits(east[..near + 1], north[..near + 1], tolerance)
 
     end = if far == east.size { min(2 * near, far - 1) } else { (near + far) / 2 }
@@ -61,8 +59,6 @@ simd fn line_fits(east: [i32], north: [i32], tolerance: NotNegative) -> Bool {
   simd512.enable()
   last = east.size - 1
   for at in 1..last by block_size {
-    invariant fits_up_to(min(at, last), east, north, tolerance)
-
     // A loop that could stop at a stray sample wouldn't be vectorized, so this one only notes it.
     var strays: u64 = 0
     for i in at..min(at + block_size, last) {

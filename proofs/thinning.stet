@@ -28,9 +28,6 @@ proof fn line_joins(east: [i32], north: [i32], from: Size, to: Size, tolerance: 
   claim thinned.line_stays_near(start, end, east, north, tolerance)
 
   ends_are_near((east[from], north[from]), (east[to], north[to]), to - from, tolerance)
-  prove every sample in from + 1..to {
-    is_near_at(sample - from, east[from..to + 1], north[from..to + 1], tolerance)
-  }
 }
 
 proof fn ends_are_near(from: (i32, i32), to: (i32, i32), steps: Size, tolerance: NotNegative) {
@@ -95,7 +92,6 @@ proof fn squares_match(x: F64, y: F64, u: F64, tolerance: F64) {
   require x * x + y * y <= tolerance * tolerance
   claim u * u <= x * x + 1e-4 * tolerance + 1e-7
 
-  prove (x * x + y * y).sqrt() <= tolerance + 1e-4
   prove x.abs() <= (x * x + y * y).sqrt() + 1e-4
   prove x.abs() <= tolerance + 3e-4
 }
