@@ -33,6 +33,22 @@ fn report(tumble: Axes, readings: Readings, fixes: [Fix]) {
 }
 ```
 
+## Thinning a path for a map
+A path has a position for every sample, which is too many to draw or send. `thin_path` keeps a few of them, and leaves the full path as it is.
+
+```stet
+import wildlife/collar { Path }
+
+fn print_for_map(path: Path) {
+  Console.print("sample,east,north")
+  for point in collar.thin_path(path, tolerance: 5.0) {
+    Console.print("{point.sample},{point.east},{point.north}")
+  }
+}
+```
+
+Take the animal to go straight from each point to the next, at a steady speed. At every sample it's then within `tolerance` of the full path, so rests still show. The tolerance is in map units, and is any finite number from 0 up (`collar.NotNegative`).
+
 ## Learning the speed and the heading's error
 If you can only guess the gait and the collar's yaw, your fixes can show both. A *leg* runs from one accepted fix to the next, and the usable legs give a factor for speeds and a turn for headings. The readings aren't needed again.
 
@@ -76,6 +92,7 @@ A setting outside its range, or columns of unequal sizes, will panic. Test a num
 | `calibrate(field)` | Corrections for hard and soft iron. It fails with `:too_few_directions`, `:poor_fit` or `:not_finite`. |
 | `track.at(sample)` | Pitch (nose up), roll (right side down) and heading (clockwise from the map's north) in degrees, and speed in m/s. Each is none if the sample can't supply it. `track.heading` and the other columns have NaN there. |
 | `sketch_path(track, fixes)` | A position for each sample, the accepted fixes, and the rejected ones with a reason. It fails with `:no_fix` or `:off_map`. |
+| `thin_path(path, tolerance)` | A list of `Point { sample, east, north }` in order of time, from the path's first sample to its last. It never fails. |
 | `find_slips(track)` | The stretches in which the animal moved with its collar turned around its neck. |
 | `report_legs(track, fixes)` | The accepted and rejected fixes, and the `legs`. Each has its fixes `from` and `to`, `walked`, `walked_without_heading`, `samples_without_speed`, its summed steps `east` and `north`, their `miss`, and a `verdict` of `:slipped`, `:blind`, `:short` or `:usable`. Distances are in meters. It fails with `:no_fix`. |
 | `learn_correction(track, fixes)` | A `correction`, how many legs were `usable`, how many are `agreeing`, and the rejected fixes. It fails with `:no_fix`, `:too_few_legs` or `:legs_disagree`. |
@@ -90,6 +107,8 @@ NOTES.md has the exact rules.
 - A speed that was cut to the top speed isn't restored by a smaller factor.
 - Of two fixes that contradict each other, with nothing else to decide, the earlier wins.
 - On a coarse map, `fix_error` has to include the rounding to whole units.
+- A thinned path needn't keep the accepted fixes, and may miss one by up to the tolerance. A point that marks a turn or a stop is often a little past it.
+- Positions are rounded to whole map units, so a tolerance of under about 1.5 keeps many points even on a straight walk.
 - An animal that only ever darts isn't judged for slips by default. Lower `min_bout_seconds` for one.
 - A disturbance of under 9% during calibration can turn headings by a few degrees.
 - Up to 1 compass reading in 200 may be a spike. But a burst of them that outnumbers the good readings in its direction still gets a calibration refused.
@@ -114,6 +133,11 @@ The claims are on the calls that you make, in collar.stet and track.stet, and in
 - Each fix is listed as accepted or rejected, as many times as you gave it. A reason rightly says whether the fix is outside the recording, or shares its sample with an accepted one.
 - It fails with `:no_fix` exactly when no fix is within the recording. When it fails with `:off_map` is only tested.
 
+**Thinning**
+- The points go from the first sample to the last, in order and with none twice. Each is exactly where the full path is at its sample.
+- At every sample, the thinned path is within your tolerance of the full one, plus a thousandth of a map unit. That covers the code's rounding, anywhere on the map, with the distance worked out in F64s.
+- With a tolerance in its range, thinning always ends and never fails or panics, unless memory runs out. That there are few points is only tested.
+
 **Legs and learning**
 - The report accepts and rejects the same fixes as the path, and its legs join the accepted ones in turn. It fails exactly when no fix is within the recording. Learning then fails too, and otherwise lists the same rejected fixes with its correction.
 - A leg that the report doesn't call usable has no say. With the same settings, two recordings with the same usable legs give the same correction, or both give none. The legs' sums and verdicts are only tested.
@@ -134,6 +158,7 @@ The proofs show that these checks can't be skipped.
 - Of two equally large sets of fixes, the shorter route wins.
 - Good readings are calibrated accurately, even with junk or a long wait on the bench among them. Forgiven spikes of any size leave exactly the calibration that the other readings give. One or two circles of readings are refused, and so is a level turn with junk or spikes. Every direction is within 4° of one of the 2,000.
 - Speeds, and finding slips on any neck. Twitches change no slip, and a steep posture is the same as a rest.
+- A thinned path has no more points than the fewest that would do for half the tolerance.
 - Legs and learned corrections match plain versions. After a learned correction is applied, most of the usable legs do end near their fixes.
 - The fast loops give exactly the positions and slips that going a sample at a time does, however the work is divided.
 - Real threads give the answers that one core does (test/same_on_any_cores.sh). The proofs assume that.
@@ -146,6 +171,8 @@ All of the test data is simulated. Indexes and sums that aren't proved are check
 That takes six collars through the package, each with 30 days at 25 Hz (65 million samples) that are added an hour at a time. On four cores with AVX-512 they take about 1.5 s in all: posture is 2.4 ns a sample, the path 1.1 and slips 0.3, or about twice that with a `neck_pitch`. Much of that is the system supplying fresh memory, so it varies from run to run. On one core it's about 4 s, and AVX2 is nearly as fast as AVX-512. test/long_recording.stet runs a year at 10 Hz through those in 1.5 to 4 s.
 
 `report_legs` and `learn_correction` each take about 1.2 ns a sample there, which is less than a path and slips together. With millions of legs of only ten samples, learning takes about 1.6 times as long as those two. `correct` takes 0.3 ns a sample, and each correction adds a pass like that to later batches.
+
+`thin_path` takes about 0.3 s on one core for a month at 25 Hz, whether the animal roams or paces. One of the study's months keeps about 13,000 points at a tolerance of 5 m. The slowest paths that were tried, with very long lines or millions of points, take under 1 s, also with AVX2. test/long_thinning.stet times some. A point takes 16 bytes.
 
 `add`, `correct`, `sketch_path`, `find_slips`, `report_legs` and `learn_correction` share large inputs among the cores, and give the same answers on any number of them. `STET_CORES` sets a limit. A batch of under 8,192 samples stays on one core, and so does each stretch between two fixes.
 
