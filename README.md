@@ -172,7 +172,7 @@ That takes six collars through the package, each with 30 days at 25 Hz (65 milli
 
 `report_legs` and `learn_correction` each take about 1.2 ns a sample there, which is less than a path and slips together. With millions of legs of only ten samples, learning takes about 1.6 times as long as those two. `correct` takes 0.3 ns a sample, and each correction adds a pass like that to later batches.
 
-`thin_path` takes about 0.3 s on one core for a month at 25 Hz, whether the animal roams or paces. One of the study's months keeps about 13,000 points at a tolerance of 5 m. The slowest paths that were tried, with very long lines or millions of points, take under 1 s, also with AVX2. test/long_thinning.stet times some. A point takes 16 bytes.
+`thin_path` takes about 0.3 s on one core for a month at 25 Hz, whether the animal roams or paces. One of the study's months keeps about 13,000 points at a tolerance of 5 m. The slowest paths that were tried, with very long lines or millions of points, take under 1 s, also with AVX2. test/long_thinning.sh times some. A point takes 16 bytes.
 
 `add`, `correct`, `sketch_path`, `find_slips`, `report_legs` and `learn_correction` share large inputs among the cores, and give the same answers on any number of them. `STET_CORES` sets a limit. A batch of under 8,192 samples stays on one core, and so does each stretch between two fixes.
 

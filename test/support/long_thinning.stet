@@ -14,16 +14,16 @@ fn main() {
   check(rested.size == 2, "the number of points for a rest")
 
   // The longest lines take the most bisecting, and the shortest make the most points.
-  straight = thin("a straight month", walk(25.0, month, 1, _ => 30.0), 5.0, 10s)
+  straight = thin("a straight month", walk(25.0, month, 1, _ => 30.0), 5.0, 5s)
   check(straight.size == 2, "the number of points for a straight walk")
   one_turn = walk(25.0, month, month, i => if i < month - 1000 { 0.0 } else { 90.0 })
-  check(thin("a month with one turn", one_turn, 5.0, 10s).size == 3, "the points for one turn")
+  check(thin("a month with one turn", one_turn, 5.0, 5s).size == 3, "the points for one turn")
   pacing = walk(25.0, month, 5000, i => F64(i / 2500 * 180 + 30))
-  check(thin("a month of pacing", pacing, 5.0, 10s).size <= 2 * month / 2500, "a month's pacing")
-  _ = thin("the same with no tolerance", pacing, 0.0, 10s)
+  check(thin("a month of pacing", pacing, 5.0, 5s).size <= 2 * month / 2500, "a month's pacing")
+  _ = thin("the same with no tolerance", pacing, 0.0, 5s)
   fine = MapSettings { units_per_meter: 1000.0 }
   shaking = walk(25.0, month, 2, i => F64(i * 180), fine)
-  check(thin("a turn at each sample", shaking, 0.0, 10s).size == month, "a point for each turn")
+  check(thin("a turn at each sample", shaking, 0.0, 5s).size == month, "a point for each turn")
 }
 
 // The path of a level animal that goes at 1 m/s, or rests where it has no heading. Its headings
