@@ -5,5 +5,5 @@ set -eu
 
 work=$(mktemp -d)
 trap 'rm -rf "$work"' EXIT
-stet build test/support/long_thinning.stet -o "$work/long_thinning"
+stet build bench/long_thinning.stet -o "$work/long_thinning"
 "$work/long_thinning"
