@@ -114,10 +114,10 @@ NOTES.md has the exact rules.
 - Up to 1 compass reading in 200 may be a spike. But a burst of them that outnumbers the good readings in its direction still gets a calibration refused.
 
 ## What's proved
-The claims are on the calls that you make, in collar.stet and track.stet, and in proved.stet. Their terms are defined in rules/, apart from the code that they judge. The exceptions are the compass's fit, the neck's angles and each leg's sums and verdict, which the claims take from the code.
+The claims are on the calls that you make, in collar.stet and track.stet, and in proved.stet. Their terms are defined in rules/, separately from the code that they judge. But the claims take some values from the code as they are, so these are only tested: the compass's fit, each sample's measured angles and speed, the neck's angles, and each leg's sums and verdict.
 
 **The track**
-- A sample has no heading if its calibrated field has the wrong strength or dip for your settings. Otherwise it has one from 0 to under 360, unless its gravity is unusable, or it or the field is nearly vertical. Those limits are as F32s work them out. That the heading is the right one is only tested.
+- A sample has no heading if its calibrated field has the wrong strength or dip for your settings. Otherwise it has one from 0 to under 360, unless its gravity is unusable, or the animal or the field is nearly vertical. Those limits are as F32s work them out.
 - An implausible field never steers the path. Replace it with any other implausible one, and you get exactly the same track and path.
 - `add` keeps all of the earlier samples, and a new sample's values depend only on its own readings, your settings and the track's corrections. `at` shows what the columns hold.
 
@@ -129,7 +129,8 @@ The claims are on the calls that you make, in collar.stet and track.stet, and in
 
 **The path**
 - It has a position for every sample, and passes exactly through every accepted fix.
-- The accepted fixes are ones that you gave, and the animal could have visited them in turn, going by its collar's speeds. No larger set of your fixes is like that. What each sample allows is rounded up, to a whole number of parts in 2^52 of the top speed. That this matches a plain sum in meters is only tested.
+- The accepted fixes are ones that you gave. Each is within reach of the one before it, going by the collar's speeds and your `MapSettings`, and no larger set of your fixes is like that. The reach is added up in tiny whole parts of the top speed, and that it matches a plain sum in meters is only tested.
+- That doesn't prove that the accepted fixes are the good ones. A wild fix that's within reach can be accepted, even in place of a good one. And each hop is allowed twice `fix_error` afresh, so a burst of fixes can carry a resting animal a long way.
 - Each fix is listed as accepted or rejected, as many times as you gave it. A reason rightly says whether the fix is outside the recording, or shares its sample with an accepted one.
 - It fails with `:no_fix` exactly when no fix is within the recording. When it fails with `:off_map` is only tested.
 
@@ -139,17 +140,20 @@ The claims are on the calls that you make, in collar.stet and track.stet, and in
 - With a tolerance in its range, thinning always ends and never fails or panics, unless memory runs out. That there are few points is only tested.
 
 **Legs and learning**
-- The report accepts and rejects the same fixes as the path, and its legs join the accepted ones in turn. It fails exactly when no fix is within the recording. Learning then fails too, and otherwise lists the same rejected fixes with its correction.
-- A leg that the report doesn't call usable has no say. With the same settings, two recordings with the same usable legs give the same correction, or both give none. The legs' sums and verdicts are only tested.
-- Learning fails with `:too_few_legs` exactly when fewer than `min_legs` are usable, and its counts of usable and agreeing legs are right.
+- The report accepts and rejects the same fixes as the path, and its legs join the accepted ones in turn. It fails exactly when no fix is within the recording. Learning then fails too. When learning succeeds, it lists the same rejected fixes.
+- A leg that the report doesn't call usable has no say. With the same settings, two recordings with the same usable legs give the same correction, or both give none.
+- Learning fails with `:too_few_legs` exactly when fewer than `min_legs` are usable. When it succeeds, its counts of usable and agreeing legs are right.
 
 **Slips**
-- An animal has no slips if its neck is upright in every sample that has a speed above 0 and isn't steeper than `max_pitch`, however it's rolled in the others. Upright is just under `max_roll`: 29.98° for the usual 30°. With a `neck_pitch` of 0, that goes by the track's own angles. For any other, working out the neck's angles is only tested. So is ignoring twitches, and finding a real slip.
+- There are no slips if the roll about the neck stays within `max_roll` whenever the animal moves, with a little to spare: within 29.98° for the usual 30°. It may roll any way at rest, or while its neck is steeper than `max_pitch`. With a `neck_pitch` of 0, the neck's angles are the track's own.
+- Ignoring twitches, and finding a real slip, are only tested.
 
 ## What's checked on every call
 The proofs show that these checks can't be skipped.
-- A calibration is only returned if its scatter is within your limit, and each of 2,000 directions around the sphere has readings within 38° of it, most of which are within 1.5 times that limit of the sphere and aren't spikes. Spikes are left out of the scatter only if they're at most 1 reading in 200, and never out of the coverage. It's also proved that finite readings are accepted if their fit passes that and `max_stretch`, and that one sample of three full turns does. The fit itself is otherwise only tested, and these checks alone would let through one that's several degrees out.
-- The path doesn't jump, even to reach a fix. Along each axis, no step is longer than 2.001 times the distance walked in it, plus an even share of the way between the fixes on either side, plus rounding. That's 1.1 map units, and one more for each million samples in the stretch. A jump would be a bug, and panics, unless the map's units are too small for the steps (NOTES.md).
+- A calibration is only returned if the calibrated readings scatter by no more than `max_scatter`, and cover the sphere. That means that each of 2,000 directions has readings within 38° of it, and most of those are on the sphere: within 1.5 times `max_scatter` of it, and not spikes. Spikes are left out of the scatter only if they're at most 1 reading in 200, and never out of the coverage.
+  - Finite readings whose fit passes those checks and `max_stretch` are proved to be accepted, and so is one example of three full turns.
+  - The checks see the readings through the fit, so they don't prove that the fit is right, or that the collar was really turned every way. They'd let through a fit that's several degrees out. With a very noisy compass and a `max_scatter` of 0.15, a badly stretched fit has hidden two holes of 47° (REVIEWS.md).
+- The path doesn't jump, even to reach a fix. Along each axis, no step is longer than 2.001 times the distance walked in it, plus an even share of the way between the fixes on either side, plus rounding. The rounding is 1.1 map units, and one more for each million samples in the stretch. So if two fixes are only a sample apart, the whole way between them is one step. A step beyond the limit would be a bug, and panics, unless the map's units are too small for the steps (NOTES.md).
 - A correction is only learned if more than half of the usable legs agree with it. That it's the medians, and isn't refused when they do agree, is only tested.
 
 ## What's only tested
