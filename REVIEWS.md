@@ -32,3 +32,46 @@ These follow the written rules, but could hurt a user. The first two aren't in R
 5. **Some real slips aren't reported.** A collar that's turned by 90° for 50 s of every minute has none in an hour, nor has one on an animal that only darts. A turn of 31° for 64 s can be missed, and one of 90° for 52 s can be reported.
 6. **Good fixes are rejected, though listed, when the settings don't suit.** An animal that walks straight at five times its gait's speed keeps 1 of 21, and learning then blames too few legs. A move of 200 km by truck costs 13,326 of 100,000 fixes a minute apart. On a map in kilometers, a resting animal's fix that rounds to the next unit is rejected.
 7. **A good tumble can be refused, with advice to turn the collar every way.** That happened to 7,500 readings with 750 more in one pose that were 8% too strong. It also happened to 1,500 with 90,000 on the bench and a burst of 200 spikes. In two other poses the 8% was accepted, and turned headings by up to 0.6°.
+
+## 2027-01-09: a second look, at feec322
+Three bugs were found. Two make `calibrate` refuse or misreport a tumble that has a wait on the bench, and the third is a rare tie. None gives a wrong calibration. The code hasn't changed since the review above, so its bug still stands. Settings and fixes are as they are there.
+
+### What was tried
+All of it was simulated, and called from a separate project.
+- **Calibration with waits:** nine kinds of glitch, a stretch of up to 1.9, up to six poses, a day's wait, drift, whole counts and one noisy axis. Where it was measured, no accepted calibration was over 3° out. Spikes cost a calibration only where they were many beside the tumble, or it had just 100 noisy readings.
+- **Too few directions:** 60,000 pairs of circles with one to five spikes were all refused. Of 60,000 bands and caps, with as few as 14 readings and a `max_stretch` of up to 1,000, none passed with a hole of 43° or more. But the bug above goes further: with a `max_scatter` of 0.4, 3,000 readings of a collar that never moved, with 0.6% noise, get a calibration.
+- **Odd settings:** 200,000 tracks with settings from 1e-300 to 1e300, lost readings and fixes all over the map went through corrections, slips, learning, paths and thinning. Nothing panicked, and no correction changed a slip.
+- **Angles and time:** close to the vertical, and with offsets of 600 times the field, headings were within 0.001°. A year's path with a fix a minute took 0.25 s, or 10 s with a tenth of them at (0, 0).
+
+### Bug 1: an hour on the bench gets a good tumble refused, if one axis is noisier
+**Input.** `calibrate` on 91,500 readings, which is a minute's tumble and an hour's wait at 25 Hz. The true calibration has no offset and no stretch.
+- For k from 0 to 1,499, reading k is (r cos 2.4k, r sin 2.4k, z), where z = 1 − (2k + 1)/1500 and r = √(1 − z²).
+- The rest are (cos d, 0, −sin d), for a dip d.
+- Each then gets Gaussian noise of 0.01 in x and y, and 0.03 in z, drawn in that order by `normal()` from `random.new(1)`.
+
+**The right answer** is a calibration. README.md says that good readings are calibrated accurately even with a long wait on the bench. They point every way and have no junk, and under the true calibration they scatter by 2.2% at a dip of 45° and 2.6% at 60°, where 3% is allowed. The first 1,500 alone are accepted, and right to 0.11°.
+
+**What it did.** It failed with `:too_few_directions` at 45°, and with `:poor_fit` at 60°. At 60°, with the collar facing any way, 24 of 24 seeds were refused. In most of those, NOTES.md's rule for coverage fails even under the true calibration, so that rule is in question too.
+
+It wasn't seen with z up to twice as noisy as x and y. With equal noise of 1%, rounded to whole counts in a field of 20, it took 3 of 40 tumbles after an hour's wait and 6 of 40 after eight hours.
+
+### Bug 2: after a short wait, too much stretch is reported as too few directions
+**Input.** `calibrate` on three full turns with z stretched by 2.2, and then a minute's wait. For each whole degree a from 0 to 359, the readings are (cos a, sin a, 0), (cos a, 0, 2.2 sin a) and (0, cos a, 2.2 sin a). Then come 1,500 of (1, 0, 0).
+
+**The right answer** is `:poor_fit`, which NOTES.md gives for readings that point every way but are stretched by over 2 to 1. That's the answer without the wait. With a `max_stretch` of 2.5, the same readings get the true calibration, so their directions are enough.
+
+**What it did.** It failed with `:too_few_directions`: "turn the collar every way". So the user tumbles again in vain, or gives up on a collar that's already on its animal, where raising one limit would do. With turns of 500 readings and the wait in any pose, that happened in 19 of 20 runs with 0.6% noise. With 4% noise and no stretch, which should also be `:poor_fit`, it happened in 9 of 20.
+
+### Bug 3: of two equally long routes, the later can win
+**Input.** 1,001 samples that head 45°, with fixes (0, 0, 0), (500, 350, 350), (501, 750, 750) and (1000, 770, 770).
+
+**The right answer** accepts the fix at 500 and rejects the one at 501. They contradict each other, and both routes are exactly 770√2 m long, so NOTES.md and README.md have the earlier win.
+
+**What it did.** It accepted the one at 501, which is about 560 m from where the steps lead, in place of the good one. That happened in 220 of 32,370 such ties. It takes an exact tie, so real fixes will seldom meet it.
+
+### For the owner to decide
+These follow the written rules, but could hurt a user.
+1. **A track with no headings at all still gives a path, with no warning.** Walk north for 1,800 samples and then back, between two fixes at (0, 0). If the field is 20% weaker than where the collar was calibrated, or gravity is in m/s², the path is at (0, 0) when it should be 1,800 m north. Of the results, only the track and `report_legs` show it. README.md doesn't say to calibrate where the animal lives, and `Site` can't give the field's strength.
+2. **Failed fixes that are logged as (0, 0) win once they're the majority.** Of 11 hourly fixes on a walk 5,000 km from the origin, let six be (0, 0). Those are accepted, and the five good ones are rejected. README.md mentions such fixes only for their time, and doesn't say to remove them.
+3. **A gap in the readings moves the part of the path that's well known.** Walk east for 1,000 samples, and then north for 1,000 with an implausible field, between true fixes. The corner is put at (1000, 500), and not (1000, 0). Likewise, an animal that rests for 3,000 samples, and then goes 1,000 m with NaN movement readings, covers 750 m of that in its rest.
+4. **One of README.md's limits can mislead.** "Fixes are screened by the speeds before they're corrected" is true only while learning. After `correct`, they're screened by the corrected speeds, as NOTES.md says.
