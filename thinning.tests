@@ -76,6 +76,29 @@ test "a straight walk that's pinned to a second fix keeps its two ends" {
   expect points_of(path, 5.0) == [(0, 0, 0), (1000, 300, 1000)]
 }
 
+fn fix_at(sample: Int, east: i32, north: i32) -> Fix { Fix { sample, east, north } }
+
+test "a fix is kept, although the tolerance would allow a line past it" {
+  fixes = [origin, fix_at(500, 40, 500), fix_at(1000, 0, 1000)]
+  path = collar.sketch_path(walk([(1001, northward)]), fixes)
+  expect points_of(path, each(50.0, 1e6)) == [(0, 0, 0), (500, 40, 500), (1000, 0, 1000)]
+}
+
+test "fixes in a row are kept, even on a straight walk" {
+  fixes = [fix_at(500, 0, 500), fix_at(501, 0, 501)]
+  path = collar.sketch_path(walk([(1001, northward)]), fixes)
+  expect points_of(path, each(0.0, 5.0))
+    == [(0, 0, 0), (500, 0, 500), (501, 0, 501), (1000, 0, 1000)]
+}
+
+test "a rejected fix adds no point" {
+  wild = fix_at(250, 15_000, 0)
+  fixes = [origin, wild, fix_at(500, 30, 0), fix_at(1000, 0, 0)]
+  path = collar.sketch_path(walk([(1001, resting)]), fixes)
+  expect path.rejected.map(rejection => rejection.fix) == [wild]
+  expect points_of(path, 50.0) == [(0, 0, 0), (500, 30, 0), (1000, 0, 0)]
+}
+
 test "a circle takes few points, in any unit and anywhere on the map" {
   track = track_of(List.filled_by(6284, i => Truth { heading: (F64(i) / 1000.0).to_degrees() }))
   fix = each(origin, Fix { sample: 0, east: 2_000_000_000, north: -2_000_000_000 })
