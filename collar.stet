@@ -133,6 +133,9 @@ pub fn thin_path(full: Path, tolerance: NotNegative) -> List<Point> {
   claim thinned.spans(result, full.east.size)
   claim every point in result { thinned.is_on_path(point, full.east, full.north) }
 
+  // Every accepted fix is one of the points.
+  claim every fix in full.accepted { thinned.has_fix(result, fix) }
+
   // The thinned path is never further than the tolerance from the full one, but for rounding.
   claim thinned.stays_near(result, full.east, full.north, tolerance)
 

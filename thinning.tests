@@ -174,6 +174,29 @@ test "there are no more points than the fewest for half the tolerance" (seed: u6
   expect thin(east, north, tolerance).size <= fewest_points(east, north, tolerance / 2.0)
 }
 
+test "each stretch between fixes or ends keeps both, and few points between them" (seed: u64) {
+  var rng = random.new(seed)
+  track = walk(List.filled_by(1 + rng.below(8), _ => {
+    (1 + rng.below(20), Truth { heading: 360.0 * rng.float(), effort: pick(edit rng, [0.0, 1.0]) })
+  }))
+
+  // Some of these are rejected, as repeated, too far or outside the recording.
+  given = [fix_at(rng.below(track.size()), 0, 0)] + List.filled_by(rng.below(12), _ => {
+    fix_at(rng.below(track.size() + 2) - 1, i32(rng.below(200)), i32(rng.below(200)))
+  })
+
+  path = collar.sketch_path(track, given)
+  tolerance = pick(edit rng, [0.0, 1.0, 5.0, 300.0, 4e9]) * rng.float()
+  kept = points_of(path, tolerance).map(((sample, _, _)) => sample)
+  stops = [0] + path.accepted.map(fix => fix.sample) + [track.size() - 1]
+  for i in 1..stops.size {
+    (from, to) = (stops[i - 1], stops[i])
+    expect kept.has(from) and kept.has(to)
+    fewest = fewest_points(path.east[from..to + 1], path.north[from..to + 1], tolerance / 2.0)
+    expect kept.count(sample => from <= sample <= to) <= fewest
+  }
+}
+
 test "a tolerance of 0 keeps the ends and each change of step" (seed: u64) {
   var rng = random.new(seed)
   size = 1 + rng.below(600)

@@ -1,5 +1,6 @@
 // How a thinned path has to match the full one.
 
+import ../fixes { Fix }
 import ../thinning { Point }
 
 // The points go forward in time, from the first of `count` samples to the last.
@@ -14,6 +15,10 @@ pub spec fn is_on_path(point: Point, east: [i32], north: [i32]) -> Bool {
   0 <= point.sample < min(east.size, north.size)
     and point.east == east[point.sample]
     and point.north == north[point.sample]
+}
+
+pub spec fn has_fix(points: [Point], fix: Fix) -> Bool {
+  points.has(Point { sample: fix.sample, east: fix.east, north: fix.north })
 }
 
 // At every sample, the line between the points on either side is near the full path.
