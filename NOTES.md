@@ -4,7 +4,7 @@
 There are none.
 
 ## Rules that must always hold
-1. My path passes exactly through every accepted fix, in whole map units.
+1. My path, full or thinned, passes exactly through every accepted fix, in whole map units.
 2. The path doesn't jump to reach a fix, but closes the gap over the whole way there.
 3. A sample with an implausible magnetic field never gives me a heading, or steers my path.
 4. I don't get a calibration from readings that cover too few directions.
@@ -73,5 +73,5 @@ There are none.
 **Thinning**
 - Between two points the animal is taken to move in a straight line at a steady speed. Rule 15 compares that with the full path at each sample, by the distance in a straight line, and allows a thousandth of a map unit for rounding.
 - The points are in order of time, from the first sample to the last, and no sample comes twice. The same path and tolerance always give the same points, and thinning never fails.
-- There needn't be the fewest points possible, but rounding aside, there are no more than the fewest that would do for half the tolerance. So with a tolerance of 0, they're the two ends and each sample at which the step changes.
-- Accepted fixes aren't treated specially, so a thinned path may miss one by up to the tolerance. Rule 1 is about the full path.
+- Every accepted fix is a point, whatever the tolerance. Rejected fixes play no part.
+- There needn't be the fewest points possible, but rounding aside, each stretch between neighboring fixes or ends has no more than the fewest that would do for half the tolerance. So with a tolerance of 0, they're the two ends, the accepted fixes and each sample at which the step changes.

@@ -34,7 +34,7 @@ fn report(tumble: Axes, readings: Readings, fixes: [Fix]) {
 ```
 
 ## Thinning a path for a map
-A path has a position for every sample, which is too many to draw or send. `thin_path` keeps a few of them, and leaves the full path as it is.
+A path has a position for every sample, which is too many to draw or send. `thin_path` keeps a few of them, including every accepted fix, and leaves the full path as it is.
 
 ```stet
 import wildlife/collar { Path }
@@ -92,7 +92,7 @@ A setting outside its range, or columns of unequal sizes, will panic. Test a num
 | `calibrate(field)` | Corrections for hard and soft iron. It fails with `:too_few_directions`, `:poor_fit` or `:not_finite`. |
 | `track.at(sample)` | Pitch (nose up), roll (right side down) and heading (clockwise from the map's north) in degrees, and speed in m/s. Each is none if the sample can't supply it. `track.heading` and the other columns have NaN there. |
 | `sketch_path(track, fixes)` | A position for each sample, the accepted fixes, and the rejected ones with a reason. It fails with `:no_fix` or `:off_map`. |
-| `thin_path(path, tolerance)` | A list of `Point { sample, east, north }` in order of time, from the path's first sample to its last. It never fails. |
+| `thin_path(path, tolerance)` | A list of `Point { sample, east, north }` in order of time, from the path's first sample to its last, with one at each accepted fix. It never fails. |
 | `find_slips(track)` | The stretches in which the animal moved with its collar turned around its neck. |
 | `report_legs(track, fixes)` | The accepted and rejected fixes, and the `legs`. Each has its fixes `from` and `to`, `walked`, `walked_without_heading`, `samples_without_speed`, its summed steps `east` and `north`, their `miss`, and a `verdict` of `:slipped`, `:blind`, `:short` or `:usable`. Distances are in meters. It fails with `:no_fix`. |
 | `learn_correction(track, fixes)` | A `correction`, how many legs were `usable`, how many are `agreeing`, and the rejected fixes. It fails with `:no_fix`, `:too_few_legs` or `:legs_disagree`. |
@@ -107,7 +107,7 @@ NOTES.md has the exact rules.
 - A speed that was cut to the top speed isn't restored by a smaller factor.
 - Of two fixes that contradict each other, with nothing else to decide, the earlier wins.
 - On a coarse map, `fix_error` has to include the rounding to whole units.
-- A thinned path needn't keep the accepted fixes, and may miss one by up to the tolerance. A point that marks a turn or a stop is often a little past it.
+- In a thinned path, a point that marks a turn or a stop is often a little past it.
 - Positions are rounded to whole map units, so a tolerance of under about 1.5 keeps many points even on a straight walk.
 - An animal that only ever darts isn't judged for slips by default. Lower `min_bout_seconds` for one.
 - A disturbance of under 9% during calibration can turn headings by a few degrees.
@@ -136,6 +136,7 @@ The claims are on the calls that you make, in collar.stet and track.stet, and in
 
 **Thinning**
 - The points go from the first sample to the last, in order and with none twice. Each is exactly where the full path is at its sample.
+- Every accepted fix is one of the points, whatever the tolerance.
 - At every sample, the thinned path is within your tolerance of the full one, plus a thousandth of a map unit. That covers the code's rounding, anywhere on the map, with the distance worked out in F64s.
 - With a tolerance in its range, thinning always ends and never fails or panics, unless memory runs out. That there are few points is only tested.
 
@@ -162,7 +163,7 @@ The proofs show that these checks can't be skipped.
 - Of two equally large sets of fixes, the shorter route wins.
 - Good readings are calibrated accurately, even with junk or a long wait on the bench among them. Forgiven spikes of any size leave exactly the calibration that the other readings give. One or two circles of readings are refused, and so is a level turn with junk or spikes. Every direction is within 4° of one of the 2,000.
 - Speeds, and finding slips on any neck. Twitches change no slip, and a steep posture is the same as a rest.
-- A thinned path has no more points than the fewest that would do for half the tolerance.
+- Between neighboring fixes or ends, a thinned path has no more points than the fewest that would do for half the tolerance.
 - Legs and learned corrections match plain versions. After a learned correction is applied, most of the usable legs do end near their fixes.
 - The fast loops give exactly the positions and slips that going a sample at a time does, however the work is divided.
 - Real threads give the answers that one core does (test/same_on_any_cores.sh). The proofs assume that.

@@ -125,9 +125,9 @@ pub fn sketch_path(measured: Track, given: [Fix], map: MapSettings = MapSettings
   path.sketch(measured, given, map)
 }
 
-// Returns a few of the path's positions, from its first sample to its last. An animal that went
-// straight from each to the next, at a steady speed, would be within `tolerance` map units of the
-// full path at every sample.
+// Returns a few of the path's positions, from its first sample to its last, which include every
+// accepted fix. An animal that went straight from each to the next, at a steady speed, would be
+// within `tolerance` map units of the full path at every sample.
 pub fn thin_path(full: Path, tolerance: NotNegative) -> List<Point> {
   // The points go from the first sample to the last, and each is exactly where the full path is.
   claim thinned.spans(result, full.east.size)
@@ -143,7 +143,7 @@ pub fn thin_path(full: Path, tolerance: NotNegative) -> List<Point> {
   claim never panics
   claim terminates
 
-  thinning.thin(full.east, full.north, tolerance)
+  thinning.thin(full.east, full.north, full.accepted, tolerance)
 }
 
 // Returns the stretches where the collar seems to have turned around the neck, in order of time.

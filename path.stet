@@ -36,6 +36,7 @@ pub type Path {
   claim @north.size == @east.size
   claim @east.size > 0
   claim every fix in @accepted { passes_through(@east, @north, fix) }
+  claim every i in 1..@accepted.size { @accepted[i - 1].sample < @accepted[i].sample }
 
 spec fn passes_through(east: [i32], north: [i32], fix: Fix) -> Bool {
   0 <= fix.sample < min(east.size, north.size)

@@ -3,29 +3,60 @@
 part proofs/thinning
 
 import cpu/simd512
+import ./fixes { Fix }
 import ./rules/thinned
 import ./settings { NotNegative }
 
 // Where the full path is at a sample, in whole map units.
 pub data Point { sample: Int, east: i32, north: i32 }
 
-pub fn thin(east: [i32], north: [i32], tolerance: NotNegative) -> List<Point> {
+// No line goes past a fix, so there's a point at the sample of each.
+pub fn thin(east: [i32], north: [i32], fixes: [Fix], tolerance: NotNegative) -> List<Point> {
   require east.size > 0, north.size == east.size
+  proved require every fix in fixes { 0 <= fix.sample < east.size }
+  proved require every i in 1..fixes.size { fixes[i - 1].sample < fixes[i].sample }
   claim thinned.spans(result, east.size)
   claim every point in result { thinned.is_on_path(point, east, north) }
+  claim every fix in fixes {
+    any point in result { point.sample == fix.sample }
+  }
+
   claim thinned.stays_near(result, east, north, tolerance)
 
-  var points: List<Point> = [Point { sample: 0, east: east[0], north: north[0] }], at = 0
-  while at < east.size - 1 {
-    decreases east.size - at
+  var points: List<Point> = [Point { sample: 0, east: east[0], north: north[0] }]
+  for _done, fix in fixes {
+    invariant thinned.spans(points, if _done == 0 { 1 } else { fixes[_done - 1].sample + 1 })
+    invariant every i in 0.._done {
+      any point in points { point.sample == fixes[i].sample }
+    }
 
-    end = line_end(east[at..], north[at..], tolerance)
+    add_lines(edit points, east, north, fix.sample, tolerance)
+  }
+
+  add_lines(edit points, east, north, east.size - 1, tolerance)
+  points
+}
+
+// Adds lines from the last of the points to the sample `stop`.
+fn add_lines(
+  edit points: List<Point>,
+  east: [i32],
+  north: [i32],
+  stop: Size,
+  tolerance: NotNegative,
+) {
+  require stop < east.size, north.size == east.size
+  proved require points.last() is some(last) and 0 <= last.sample <= stop
+
+  var at = points[points.size - 1].sample
+  while at < stop {
+    decreases stop - at
+
+    end = line_end(east[at..stop + 1], north[at..stop + 1], tolerance)
     proof line_joins(east, north, at, at + end, tolerance)
     at += end
     points.push(Point { sample: at, east: east[at], north: north[at] })
   }
-
-  points
 }
 
 // Returns the end of a line from the first sample that fits, and can't be made one sample longer.

@@ -132,7 +132,7 @@ test "any path is thinned within any tolerance" (seed: u64) {
   size = 1 + rng.below(if rng.chance(0.5) { 20 } else { 1500 })
   (east, north) = (any_column(edit rng, size), any_column(edit rng, size))
   for tolerance in tolerances {
-    expect_rules(thin(east, north, tolerance), east, north, tolerance)
+    expect_rules(thin(east, north, [], tolerance), east, north, tolerance)
   }
 }
 
@@ -140,16 +140,16 @@ test "one stray sample is kept, wherever it is" {
   (still, at) = (List.filled(600, i32.max_value()), each(1..599))
   var stray = copy still
   stray[at] -= 1
-  expect thin(stray, still, 0.4).any(point => point.sample == at)
-  expect thin(still, stray, 0.4).any(point => point.sample == at)
+  expect thin(stray, still, [], 0.4).any(point => point.sample == at)
+  expect thin(still, stray, [], 0.4).any(point => point.sample == at)
 }
 
 test "distance is in a straight line, and may equal the tolerance" {
-  expect thin([0, 3, 0], [0, 4, 0], 5.0).size == 2
-  expect thin([0, 3, 0], [0, 4, 0], 4.998).size == 3
+  expect thin([0, 3, 0], [0, 4, 0], [], 5.0).size == 2
+  expect thin([0, 3, 0], [0, 4, 0], [], 4.998).size == 3
   (low, high) = (i32.min_value(), i32.max_value())
-  expect thin([low, high, low], [high, low, high], 6_074_000_998.54).size == 2
-  expect thin([low, high, low], [high, low, high], 6_074_000_998.53).size == 3
+  expect thin([low, high, low], [high, low, high], [], 6_074_000_998.54).size == 2
+  expect thin([low, high, low], [high, low, high], [], 6_074_000_998.53).size == 3
 }
 
 // The fewest points that would do, found by trying every line.
@@ -171,7 +171,7 @@ test "there are no more points than the fewest for half the tolerance" (seed: u6
   size = 1 + rng.below(80)
   (east, north) = (any_column(edit rng, size), any_column(edit rng, size))
   tolerance = pick(edit rng, [1.0, 5.0, 300.0, 4e9]) * rng.float()
-  expect thin(east, north, tolerance).size <= fewest_points(east, north, tolerance / 2.0)
+  expect thin(east, north, [], tolerance).size <= fewest_points(east, north, tolerance / 2.0)
 }
 
 test "each stretch between fixes or ends keeps both, and few points between them" (seed: u64) {
@@ -205,7 +205,7 @@ test "a tolerance of 0 keeps the ends and each change of step" (seed: u64) {
     i == 0 or i == size - 1 or worst_distance(east, north, i - 1, i + 1) > 0.0
   })
 
-  expect thin(east, north, 0.0).map(point => point.sample) == corners
+  expect thin(east, north, [], 0.0).map(point => point.sample) == corners
 }
 
 test "a tolerance outside its range panics, like any other bad setting" {

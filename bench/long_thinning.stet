@@ -6,6 +6,7 @@ import vectors { vec3 }
 import extra/space { Mat3 }
 
 const month = 30 * 24 * 3600 * 25
+const origin = [Fix { sample: 0, east: 0, north: 0 }]
 
 fn main() {
   paced = thin("pacing at 1 Hz", walk(1.0, 10_000_001, 200, i => F64(i / 100 * 180)), 5.0, 2s)
@@ -24,6 +25,9 @@ fn main() {
   fine = MapSettings { units_per_meter: 1000.0 }
   shaking = walk(25.0, month, 2, i => F64(i * 180), fine)
   check(thin("a turn at each sample", shaking, 0.0, 5s).size == month, "a point for each turn")
+  fixes = List.filled_by(month / 25, second => Fix { sample: 25 * second, east: 0, north: 0 })
+  pinned = walk(25.0, month, 1, _ => none, fixes: fixes)
+  check(thin("a fix each second", pinned, 5.0, 5s).size == fixes.size + 1, "a point for each fix")
 }
 
 // The path of a level animal that goes at 1 m/s, or rests where it has no heading. Its headings
@@ -34,6 +38,7 @@ fn walk(
   period: Size,
   heading_at: fn(Int) -> F64?,
   map: MapSettings = MapSettings {},
+  fixes: [Fix] = origin,
 ) -> Path {
   calibration = Calibration { offset: vec3(0.0, 0.0, 0.0), matrix: Mat3<F64>.identity() }
   var track = Track.new(Settings { samples_per_second, calibration })
@@ -50,7 +55,7 @@ fn walk(
     })
   }
 
-  collar.sketch_path(track, [Fix { sample: 0, east: 0, north: 0 }], map)
+  collar.sketch_path(track, fixes, map)
 }
 
 fn thin(name: Str, path: Path, tolerance: collar.NotNegative, limit: Duration) -> List<Point> {
