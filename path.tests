@@ -61,6 +61,16 @@ test "a sleeping animal doesn't travel 15 km to a wild fix and back" {
   expect sketch(track, given, MapSettings { speed_margin: none }).accepted == given
 }
 
+test "of two equally long routes the earlier wins, but a millimeter longer it loses" {
+  track = track_of(List.filled(1001, Truth { heading: 45.0 }))
+  (first, late, last) = (fix_at(0, 0, 0), fix_at(501, 750, 750), fix_at(1000, 770, 770))
+  (on_line, beside) = (fix_at(500, 350, 350), fix_at(500, 351, 350))
+  expect sketch(track, [first, on_line, late, last]).rejected
+    == [Rejection { fix: late, reason: :too_far }]
+  expect sketch(track, [first, beside, late, last]).rejected
+    == [Rejection { fix: beside, reason: :too_far }]
+}
+
 // Returns what's rejected of a fix at the origin and a later one.
 fn rejected_east(
   track: Track,
