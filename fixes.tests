@@ -1,3 +1,5 @@
+import random
+
 // With no speeds, each sample allows 2 units.
 const no_speeds = [F32.nan(); 50]
 
@@ -77,4 +79,34 @@ test "no other choice of fixes is better, and none goes missing" (few: Few) {
       expect stops.size < found.accepted.size or other >= length - 1e-9
     }
   }
+}
+
+// Along a straight line, there's a choice between two fixes every ten samples. Every route is
+// equally long, however its hops round, unless it takes the one fix that's just beside the line.
+test "on a route of any length, only a real difference beats the earlier fix" (seed: u64) {
+  var rng = random.new(seed)
+  (east, north, pace) = (1 + rng.below(40), rng.below(81) - 40, 1 + rng.below(1000))
+  count = 1 + rng.below(each(3, 3000))
+  var early = List<Fix>(), late = List<Fix>()
+  for n in 1..=count {
+    early.push(fix_on_line(10 * n, 10 * n * pace + rng.below(pace), east, north))
+    late.push(fix_on_line(10 * n + 1, (10 * n + 4) * pace + rng.below(pace), east, north))
+  }
+
+  end = 10 * (count + 1)
+  (first, last) = (fix_at(0, 0), fix_on_line(end, end * pace, east, north))
+  speed = List.filled(end + 1, F32.nan())
+  limit = Reach { ..reach, speed, per_sample: 2.0 * F64(pace) * F64(east).hypot(F64(north)) }
+  expect screen([first, last] + late + early, end + 1, limit).accepted == [first] + early + [last]
+
+  aside = rng.below(count)
+  early[aside].east += i32(north)
+  early[aside].north -= i32(east)
+  accepted = screen([first, last] + late + early, end + 1, limit).accepted
+  early[aside] = late[aside]
+  expect accepted == [first] + early + [last]
+}
+
+fn fix_on_line(sample: Int, steps: Int, east: Int, north: Int) -> Fix {
+  Fix { sample, east: i32(steps * east), north: i32(steps * north) }
 }
