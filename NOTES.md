@@ -9,7 +9,7 @@ There are none.
 3. A sample with an implausible magnetic field never gives me a heading, or steers my path.
 4. I don't get a calibration from readings that cover too few directions.
 5. The angles that I get are within 0.01° of the plain version's.
-6. No fix is dropped without my being told, and one wild fix doesn't cost me the good ones.
+6. No fix is dropped without my being told, and one wild fix costs me at most one good one.
 7. An animal that lies on its side, twitching or not, isn't mistaken for a slipped collar.
 8. The animal could have visited my accepted fixes in turn, going by its collar's speeds, and no larger set of my fixes is like that.
 9. Neither rests nor steep postures ever make a slip.
@@ -38,7 +38,8 @@ There are none.
 **Fixes and the path**
 - Two fixes can both be accepted if they're at different samples, and no further apart than the samples from the earlier up to, but not including, the later allow, plus twice `fix_error` (50 m).
 - A sample allows `creep_speed` (0.25 m/s) plus `speed_margin` (4) times its speed, but never more than the top speed. It allows the top speed if it has no speed, or if `speed_margin` is none. Headings play no part.
-- The largest set of fixes is accepted. Of two equally large sets, the one with the shorter route wins, and then the earlier. So a wild first fix of only two costs the good one, which is the exception to rule 6.
+- The largest set of fixes is accepted. Of two equally large sets, the one with the shorter route wins, and then the earlier, going by the last place where they differ. So a wild fix that makes a shorter route can take the place of a good one.
+- Routes whose lengths differ only by rounding, which is under one part in 10^15, are equally long.
 - Rounding to whole map units isn't allowed for, beyond `fix_error`.
 - A sample with no heading adds no step of its own, and doesn't borrow an earlier heading.
 - Between two fixes, the amount by which the steps miss is shared out by distance walked, with or without a heading. No step takes more than its own distance, and the rest is spread evenly over time.

@@ -160,7 +160,7 @@ The proofs show that these checks can't be skipped.
 ## What's only tested
 - Angles are within 0.01° of a plain F64 version (plain.tests), and match a simulated animal's. Within rounding of a limit, the two may disagree on whether there's an angle.
 - The path follows the headings and shares out each miss as a plain version does, and the check for jumps passes. The prover can't follow the way that positions are rounded.
-- Of two equally large sets of fixes, the shorter route wins.
+- Of two equally large sets of fixes, the shorter route wins, and the earlier if they differ only by rounding.
 - Good readings are calibrated accurately, even with junk or a long wait on the bench among them. Forgiven spikes of any size leave exactly the calibration that the other readings give. One or two circles of readings are refused, and so is a level turn with junk or spikes. Every direction is within 4° of one of the 2,000.
 - Speeds, and finding slips on any neck. Twitches change no slip, and a steep posture is the same as a rest.
 - Between neighboring fixes or ends, a thinned path has no more points than the fewest that would do for half the tolerance.

@@ -36,11 +36,26 @@ pub fn screen(fixes: [Fix], sample_count: Size, reach: Reach) -> Screened {
 }
 
 // The best route that ends at some fix.
-data Route { stops: Int, length: F64, previous: Size? }
+data Route { stops: Int, length: Length, previous: Size? }
 
 // A wild fix makes a detour, so of two routes with as many stops, the shorter is the likelier.
 fn Route.beats(self, other: Route) -> Bool {
-  @stops > other.stops or (@stops == other.stops and @length < other.length)
+  @stops > other.stops or (@stops == other.stops and @length.is_less_than(other.length))
+}
+
+// A sum of hops, and what rounding has left out of it. Without that, the error would grow with the
+// number of hops, until a real detour couldn't be told from it.
+data Length { sum: F64 = 0.0, rest: F64 = 0.0 }
+
+fn Length.plus(self, hop: F64) -> Length {
+  sum = @sum + hop
+  Length { sum, rest: @rest + (min(@sum, hop) - (sum - max(@sum, hop))) }
+}
+
+// Each hop may still be out by an epsilon of itself, so two equal lengths may differ by two. This
+// allows twice that.
+fn Length.is_less_than(self, other: Length) -> Bool {
+  (other.sum - @sum) + (other.rest - @rest) > 4.0 * F64.epsilon() * @sum
 }
 
 fn longest_route(fixes: [Fix], reach: Reach) -> List<Fix> {
@@ -59,7 +74,7 @@ fn longest_route(fixes: [Fix], reach: Reach) -> List<Fix> {
     invariant every i in 0..at { is_best_to(routes[i], i, routes, fixes, reach) }
     invariant every i in 0..at { has_most_stops(best_so_far[i], i, routes) }
 
-    var route = Route { stops: 1, length: 0.0, previous: none }
+    var route = Route { stops: 1, length: Length {}, previous: none }
     earlier = fixes.partition_point(other => other.sample < fix.sample)
     prove earlier <= at
     for from in reverse 0..earlier {
@@ -79,7 +94,7 @@ fn longest_route(fixes: [Fix], reach: Reach) -> List<Fix> {
 
       longer = Route {
         stops: routes[from].stops + 1,
-        length: routes[from].length + hop,
+        length: routes[from].length.plus(hop),
         previous: from,
       }
 
