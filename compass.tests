@@ -347,6 +347,27 @@ test "a caller can allow more stretch or scatter" {
   expect calibrate(noisy.axes(), FitLimits { max_scatter: 0.06 }) succeeds
 }
 
+// Readings up to `edge` radians from the equator, with about 12% noise.
+fn noisy_band(edge: F64) -> List<Vec3<F64>> {
+  List.filled_by(3000, n => {
+    (k, latitude) = (F64(n), edge * (F64(n) / 1499.5 - 1.0))
+    vec3(latitude.cos() * k.cos(), latitude.cos() * k.sin(), latitude.sin())
+      + vec3(k * k, 2.0 * k * k, 3.0 * k * k).map(angle => 0.17 * angle.sin_full_range())
+  })
+}
+
+test "a very noisy compass is refused, however much scatter is allowed" {
+  limits = FitLimits { max_scatter: each(0.1, 0.15, 1.0) }
+  expect calibration_of(noisy_band(pi / 6.0), limits) fails :too_few_directions
+  expect calibration_of(noisy_band(pi / 2.0), limits) fails :poor_fit
+}
+
+test "so is a collar that never moved" {
+  var rng = random.new(1)
+  still = List.filled_by(3000, _ => vec3(0.5, 0.0, -0.866) + noise(edit rng) * 0.006)
+  expect calibration_of(still, FitLimits { max_scatter: each(0.4, 1.0) }) fails :poor_fit
+}
+
 test "every direction is within 4° of a probe" (seed: u32) {
   var rng = random.new(seed)
   near = 4.0.to_radians().cos()
