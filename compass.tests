@@ -368,6 +368,46 @@ test "so is a collar that never moved" {
   expect calibration_of(still, FitLimits { max_scatter: each(0.4, 1.0) }) fails :poor_fit
 }
 
+fn pick(edit rng: Rng, choices: [F64]) -> F64 { rng.choice(choices) else panic("no choices") }
+
+// The noise on each axis, which is the same on all three or mostly on one or two. It scatters a
+// tumble by about `level`.
+fn any_noise(edit rng: Rng, level: F64) -> Vec3<F64> {
+  shape = vec3(1.0, pick(edit rng, [1.0, 1.0, 3.0]), pick(edit rng, [1.0, 3.0, 3.0, 10.0]))
+  shape * (level * 3.0.sqrt() / shape.length())
+}
+
+fn with_noise(edit rng: Rng, directions: [Vec3<F64>], levels: Vec3<F64>) -> List<Vec3<F64>> {
+  directions.map(d => d + noise(edit rng).times(levels))
+}
+
+// Directions that all stay at least 55° from `hole`: a band, a cap, a ring or just one.
+fn any_part(edit rng: Rng, hole: Vec3<F64>) -> List<Vec3<F64>> {
+  (all, edge) = (anywhere(edit rng, 4000), (55.0 + 25.0 * rng.float()).to_radians().cos())
+  match rng.below(5) {
+    0 | 1 => all.filter(d => d.dot(hole).abs() < edge)
+    2 => all.filter(d => d.dot(hole) < edge)
+    3 => circle(hole, 55.0 + 120.0 * rng.float())
+    else => List.filled(3000, -hole)
+  }
+}
+
+fn any_limits(edit rng: Rng) -> FitLimits {
+  FitLimits {
+    max_scatter: pick(edit rng, [0.03, 0.1, 0.15, 0.4, 1.0, F64.infinity()]),
+    max_stretch: pick(edit rng, [2.0, 1000.0, F64.infinity()]),
+  }
+}
+
+test "no limits and no noise make up for missing directions" (seed: u32) {
+  var rng = random.new(seed)
+  hole = any_axes(edit rng).x
+  directions = any_part(edit rng, hole)
+  readings = with_noise(edit rng, directions, any_noise(edit rng, 0.3 * rng.float().powi(2)))
+  expect calibration_of(readings.map(sensed), any_limits(edit rng)) fails :too_few_directions
+    | :poor_fit
+}
+
 test "every direction is within 4° of a probe" (seed: u32) {
   var rng = random.new(seed)
   near = 4.0.to_radians().cos()

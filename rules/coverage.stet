@@ -17,7 +17,12 @@ pub spec fn is_supported(
   limits: FitLimits,
 ) -> Bool {
   fields = calibrated(readings, calibration)
-  scatter(counted(fields)) <= limits.max_scatter and covers_sphere(fields, limits.max_scatter)
+  scatter(counted(fields)) <= scatter_limit(limits) and covers_sphere(fields, scatter_limit(limits))
+}
+
+// A limit of over 0.1 counts as 0.1.
+pub spec fn scatter_limit(limits: FitLimits) -> F64 {
+  if limits.max_scatter > 0.1 { 0.1 } else { limits.max_scatter }
 }
 
 pub spec fn calibrated(readings: [Vec3<F64>], calibration: Calibration) -> [Vec3<F64>] {
