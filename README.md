@@ -110,6 +110,7 @@ NOTES.md has the exact rules.
 - In a thinned path, a point that marks a turn or a stop is often a little past it.
 - Positions are rounded to whole map units, so a tolerance of under about 1.5 keeps many points even on a straight walk.
 - An animal that only ever darts isn't judged for slips by default. Lower `min_bout_seconds` for one.
+- A `max_scatter` of over 0.1 counts as 0.1, so a compass that scatters by over 10% is refused even after a good tumble.
 - A disturbance of under 9% during calibration can turn headings by a few degrees.
 - Up to 1 compass reading in 200 may be a spike. But a burst of them that outnumbers the good readings in its direction still gets a calibration refused.
 
@@ -151,9 +152,9 @@ The claims are on the calls that you make, in collar.stet and track.stet, and in
 
 ## What's checked on every call
 The proofs show that these checks can't be skipped.
-- A calibration is only returned if the calibrated readings scatter by no more than `max_scatter`, and cover the sphere. That means that each of 2,000 directions has readings within 38° of it, and most of those are on the sphere: within 1.5 times `max_scatter` of it, and not spikes. Spikes are left out of the scatter only if they're at most 1 reading in 200, and never out of the coverage.
+- A calibration is only returned if the calibrated readings scatter by no more than `max_scatter` (taken as 0.1 at most), and cover the sphere. That means that each of 2,000 directions has readings within 38° of it, and most of those are on the sphere: within 1.5 times `max_scatter` of it, and not spikes. Spikes are left out of the scatter only if they're at most 1 reading in 200, and never out of the coverage.
   - Finite readings whose fit passes those checks and `max_stretch` are proved to be accepted, and so is one example of three full turns.
-  - The checks see the readings through the fit, so they don't prove that the fit is right, or that the collar was really turned every way. They'd let through a fit that's several degrees out. With a very noisy compass and a `max_scatter` of 0.15, a badly stretched fit has hidden two holes of 47° (REVIEWS.md).
+  - The checks see the readings through the fit, so they don't prove that the fit is right, or that the collar was really turned every way. They'd let through a fit that's several degrees out.
 - The path doesn't jump, even to reach a fix. Along each axis, no step is longer than 2.001 times the distance walked in it, plus an even share of the way between the fixes on either side, plus rounding. The rounding is 1.1 map units, and one more for each million samples in the stretch. So if two fixes are only a sample apart, the whole way between them is one step. A step beyond the limit would be a bug, and panics, unless the map's units are too small for the steps (NOTES.md).
 - A correction is only learned if more than half of the usable legs agree with it. That it's the medians, and isn't refused when they do agree, is only tested.
 
@@ -161,7 +162,7 @@ The proofs show that these checks can't be skipped.
 - Angles are within 0.01° of a plain F64 version (plain.tests), and match a simulated animal's. Within rounding of a limit, the two may disagree on whether there's an angle.
 - The path follows the headings and shares out each miss as a plain version does, and the check for jumps passes. The prover can't follow the way that positions are rounded.
 - Of two equally large sets of fixes, the shorter route wins, and the earlier if they differ only by rounding.
-- Good readings are calibrated accurately, even with junk or a long wait on the bench among them. Forgiven spikes of any size leave exactly the calibration that the other readings give. One or two circles of readings are refused, and so is a level turn with junk or spikes. Every direction is within 4° of one of the 2,000.
+- Good readings are calibrated accurately, even with junk or a long wait on the bench among them. Forgiven spikes of any size leave exactly the calibration that the other readings give. One or two circles of readings are refused, and so is a level turn with junk or spikes. Holes of 55° are refused with any noise and any limits. Every direction is within 4° of one of the 2,000.
 - Speeds, and finding slips on any neck. Twitches change no slip, and a steep posture is the same as a rest.
 - Between neighboring fixes or ends, a thinned path has no more points than the fewest that would do for half the tolerance.
 - Legs and learned corrections match plain versions. After a learned correction is applied, most of the usable legs do end near their fixes.

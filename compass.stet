@@ -22,12 +22,21 @@ pub fn Calibration.correct(self, reading: Vec3<F64>) -> Vec3<F64> {
 
 pub data FitLimits {
   // The root mean square of the readings' distances from the sphere, as a part of its radius.
-  // Those that are over 50% off are left out, if they're no more than 1 in 200.
+  // Those that are over 50% off are left out, if they're no more than 1 in 200. A limit of over
+  // 0.1 counts as 0.1.
   max_scatter: F64 = 0.03,
 
   // The ellipsoid's longest axis divided by its shortest. With no limit, a noisy ring of readings
   // could be stretched into a sphere.
   max_stretch: F64 = 2.0,
+}
+
+// With any more scatter, a fit can stretch a band of readings, or mere noise, over the whole
+// sphere.
+const most_scatter = 0.1
+
+fn FitLimits.scatter_limit(self) -> F64 {
+  if @max_scatter > most_scatter { most_scatter } else { @max_scatter }
 }
 
 pub type CalibrationError = not_finite(Size) | too_few_directions | poor_fit
@@ -66,7 +75,7 @@ pub fn calibrate(field: Axes, limits: FitLimits = FitLimits {}) -> Calibration {
 // Unlike those in rules/, this calls real code, since nothing is proved about the fit itself.
 pub spec fn is_acceptable(readings: [Vec3<F64>], limits: FitLimits) -> Bool {
   (every reading in readings { reading.is_finite() })
-    and fitting.fit(readings, limits.max_scatter) is some(fitted)
+    and fitting.fit(readings, limits.scatter_limit()) is some(fitted)
     and fitted.stretch <= limits.max_stretch
     and coverage.is_supported(
       Calibration { offset: fitted.center, matrix: fitted.to_sphere },
@@ -77,17 +86,17 @@ pub spec fn is_acceptable(readings: [Vec3<F64>], limits: FitLimits) -> Bool {
 
 fn close_fit(points: [Vec3<F64>], limits: FitLimits) -> Calibration? {
   claim if result is some(found) {
-    coverage.scatter(coverage.counted(coverage.calibrated(points, found))) <= limits.max_scatter
+    coverage.scatter(coverage.counted(coverage.calibrated(points, found))) <= limits.scatter_limit()
   }
 
   claim if is_acceptable(points, limits) {
     result is some(found) and coverage.is_supported(found, points, limits)
   }
 
-  fitted = try fitting.fit(points, limits.max_scatter)
+  fitted = try fitting.fit(points, limits.scatter_limit())
   calibration = Calibration { offset: fitted.center, matrix: fitted.to_sphere }
   fields = points.map(point => calibration.correct(point))
-  if scatter(counted(fields)) <= limits.max_scatter and fitted.stretch <= limits.max_stretch {
+  if scatter(counted(fields)) <= limits.scatter_limit() and fitted.stretch <= limits.max_stretch {
     calibration
   } else {
     none
@@ -148,12 +157,12 @@ fn probe(number: Int) -> Vec3<F64> {
 // Among enough good readings, junk hardly adds to the scatter, and some of it lands on the sphere
 // by chance. So a direction only counts if most of the readings near it are on the sphere.
 fn covers_sphere(fields: [Vec3<F64>], limits: FitLimits) -> Bool {
-  claim result == coverage.covers_sphere(fields, limits.max_scatter)
+  claim result == coverage.covers_sphere(fields, limits.scatter_limit())
 
   good = fields.filter(field => is_on_sphere(field, limits))
   stray = fields.filter(field => not is_on_sphere(field, limits))
   prove every target in probes {
-    coverage.is_covered(target, fields, limits.max_scatter)
+    coverage.is_covered(target, fields, limits.scatter_limit())
       == outnumber(directions_of(good), directions_of(stray), target)
   } by {
     counts_agree(target, fields, limits)
@@ -170,7 +179,7 @@ fn directions_of(fields: [Vec3<F64>]) -> List<Vec3<F64>> {
 // Most noise that's within `max_scatter` stays this close, and most junk that's well beyond it
 // doesn't.
 fn is_on_sphere(field: Vec3<F64>, limits: FitLimits) -> Bool {
-  (field.length() - 1.0).abs() <= 1.5 * limits.max_scatter and not spikes.is_spike(field)
+  (field.length() - 1.0).abs() <= 1.5 * limits.scatter_limit() and not spikes.is_spike(field)
 }
 
 fn outnumber_everywhere(good: [Vec3<F64>], stray: [Vec3<F64>]) -> Bool {
