@@ -408,6 +408,38 @@ test "no limits and no noise make up for missing directions" (seed: u32) {
     | :poor_fit
 }
 
+const even_tumble: List<Vec3<F64>> = List.filled_by(1500, k => {
+  z = 1.0 - F64(2 * k + 1) / 1500.0
+  (radius, angle) = ((1.0 - z * z).sqrt(), 2.4 * F64(k))
+  vec3(radius * angle.cos(), radius * angle.sin(), z)
+})
+
+// The field of a level collar that faces `heading`.
+fn level_field(dip: F64, heading: F64 = 0.0) -> Vec3<F64> {
+  (down, turn) = (dip.to_radians(), heading.to_radians())
+  vec3(down.cos() * turn.cos(), down.cos() * turn.sin(), -down.sin())
+}
+
+// A tumble and then an hour on the bench, with z three times as noisy as x and y.
+fn then_an_hour(tumble: [Vec3<F64>], dip: F64, seed: u64) -> List<Vec3<F64>> {
+  var rng = random.new(seed)
+  with_noise(edit rng, tumble + List.filled(90_000, level_field(dip)), vec3(0.01, 0.01, 0.03))
+}
+
+test "an hour on the bench doesn't cost a tumble, although one axis is noisier" {
+  set_time_limit(120s)
+  calibration = calibration_of(then_an_hour(even_tumble, each(45.0, 60.0), u64(each(1..=10))))
+  for heading in -179..180 {
+    field = calibration.correct(level_field(60.0, F64(heading)))
+    expect (field.y.atan2(field.x).to_degrees() - F64(heading)).abs() <= 1.0
+  }
+}
+
+test "nor does it fill a hole" {
+  readings = then_an_hour(even_tumble.filter(d => d.z <= 0.5), each(45.0, 60.0), u64(each(1, 2)))
+  expect calibration_of(readings) fails :too_few_directions
+}
+
 test "every direction is within 4° of a probe" (seed: u32) {
   var rng = random.new(seed)
   near = 4.0.to_radians().cos()
