@@ -440,6 +440,36 @@ test "nor does it fill a hole" {
   expect calibration_of(readings) fails :too_few_directions
 }
 
+// Puts a wait before the readings, after them or among them.
+fn with_wait(edit rng: Rng, readings: [Vec3<F64>], wait: [Vec3<F64>]) -> List<Vec3<F64>> {
+  at = rng.choice([0, readings.size, rng.below(readings.size)]) else panic("no choices")
+  readings[..at] + wait + readings[at..]
+}
+
+fn any_stay(edit rng: Rng, poses: [Vec3<F64>]) -> List<Vec3<F64>> {
+  List.filled(100 + rng.below(30_000), rng.choice(poses) else panic("no poses"))
+}
+
+test "no wait costs a tumble while the scatter is within the limit" (seed: u32) {
+  var rng = random.new(seed)
+  (levels, step) = if rng.chance(0.7) {
+    (any_noise(edit rng, 0.005 + 0.015 * rng.float()), 1e-9)
+  } else {
+    // Whole counts, in a field of 20.
+    (any_noise(edit rng, 0.012 * rng.float()), 0.05)
+  }
+
+  var directions = any_cover(edit rng)
+  for _ in 0..1 + rng.below(2) {
+    directions = with_wait(edit rng, directions, any_stay(edit rng, even_tumble))
+  }
+
+  fields = with_noise(edit rng, directions, levels).map(d => d.map(c => (c / step).round() * step))
+  if scatter(fields) <= 0.029 {
+    expect worst_error(edit rng, calibration_of(fields.map(sensed))) < 0.04
+  }
+}
+
 test "every direction is within 4° of a probe" (seed: u32) {
   var rng = random.new(seed)
   near = 4.0.to_radians().cos()
