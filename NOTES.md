@@ -7,7 +7,7 @@ There are none.
 1. My path, full or thinned, passes exactly through every accepted fix, in whole map units.
 2. The path doesn't jump to reach a fix, but closes the gap over the whole way there.
 3. A sample with an implausible magnetic field never gives me a heading, or steers my path.
-4. I don't get a calibration from too few directions, whatever my limits.
+4. I don't get a calibration from too few directions, whatever my limits and however long the wait.
 5. The angles that I get are within 0.01° of the plain version's.
 6. No fix is dropped without my being told, and one wild fix costs me at most one good one.
 7. An animal that lies on its side, twitching or not, isn't mistaken for a slipped collar.
@@ -23,11 +23,12 @@ There are none.
 ## Other rules
 **Calibration**
 - The directions are too few if some direction has no readings within 38° of it, or no more on the sphere than off it. A reading is on the sphere if its calibrated strength is within 1.5 times `max_scatter` (so 4.5%) of the field's.
+- A wait is where the readings stay in one pose, to within their own noise, for two or more blocks of 32 in a row. For coverage, all of a wait's readings have its mean direction, and their own strengths. So a wait with the tumble's own noise doesn't cost a calibration while the scatter is within the limit, but one that's mostly off the sphere counts against its direction in full.
 - The 38° limit is tested at 2,000 directions, so a hole whose radius is up to 42° may pass.
 - Calibration fails with `:poor_fit` if the readings point every way but scatter by over 3% or are stretched by over 2 to 1. `FitLimits` changes both. A noisy collar that's held still gets this failure too.
 - A `max_scatter` of over 0.1 counts as 0.1 in every rule.
 - A spike is a finite reading whose calibrated strength is over 50% off. If no more than 1 reading in 200 is one, they're left out of the scatter, however large they are. Otherwise all count. A spike always counts against coverage, whatever `max_scatter` is, and a reading that isn't finite fails.
-- The fit leaves out readings that are over three times `max_scatter` (so 9%) off the sphere, and takes at most 128 from each patch of it that's about 25° wide. Apart from forgiven spikes, all readings still count in the scatter.
+- The fit leaves out readings that are over three times `max_scatter` (so 9%) off the sphere, and takes at most 128 from each wait, and from each patch of it that's about 25° wide. Apart from forgiven spikes, all readings still count in the scatter.
 - A disturbance of under 9% stays in the fit. If a tenth of the readings are 8% too strong, all in one pose, they're accepted and turn headings by up to 3°.
 
 **The track**

@@ -81,10 +81,13 @@ pub type Turn = correction.Turn
 // turned every way. It's refused if they cover too few directions.
 pub fn calibrate(field: Axes, limits: FitLimits = FitLimits {}) -> Calibration
     fails CalibrationError {
-  // The calibrated readings are close to the sphere, but for a few spikes, and cover it.
+  // The calibrated readings are close to the sphere, but for a few spikes, and all around it.
   claim if succeeds {
     coverage.is_supported(result, coverage.points(field), limits)
   }
+
+  // Most of those near each direction are on the sphere, where a wait's all have its direction.
+  claim if succeeds { compass.is_covered(result, coverage.points(field), limits) }
 
   // Finite readings aren't refused if their fit is like that. The fit itself is only tested.
   claim if compass.is_acceptable(coverage.points(field), limits) { succeeds }

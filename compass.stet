@@ -11,6 +11,7 @@ import ./fitting
 import ./readings { Axes }
 import ./rules/coverage
 import ./spikes
+import ./waits
 
 // The fields are public so that a calibration can be stored, or come from the collar's maker.
 pub data Calibration { offset: Vec3<F64>, matrix: Mat3<F64> }
@@ -57,6 +58,7 @@ pub CalibrationError is Shown {
 pub fn calibrate(field: Axes, limits: FitLimits = FitLimits {}) -> Calibration {
   spec readings = coverage.points(field)
   claim if succeeds { coverage.is_supported(result, readings, limits) }
+  claim if succeeds { is_covered(result, readings, limits) }
   claim if is_acceptable(readings, limits) { succeeds }
 
   points = List.filled_by(field.size(), sample => field.at(sample))
@@ -67,21 +69,32 @@ pub fn calibrate(field: Axes, limits: FitLimits = FitLimits {}) -> Calibration {
 
   calibration = close_fit(points, limits) else fail reason_for_no_fit(points)
   fields = points.map(point => calibration.correct(point))
-  if not covers_sphere(fields, limits) { fail CalibrationError.too_few_directions }
+  if not has_enough_directions(fields, limits) { fail CalibrationError.too_few_directions }
 
   calibration
 }
 
-// Unlike those in rules/, this calls real code, since nothing is proved about the fit itself.
+// Unlike those in rules/, these call real code, since nothing is proved about the fit or the waits.
+pub spec fn is_covered(found: Calibration, readings: [Vec3<F64>], limits: FitLimits) -> Bool {
+  fields = coverage.calibrated(readings, found)
+  coverage.covers_sphere(waits.settled(fields), coverage.scatter_limit(limits))
+}
+
 pub spec fn is_acceptable(readings: [Vec3<F64>], limits: FitLimits) -> Bool {
   (every reading in readings { reading.is_finite() })
     and fitting.fit(readings, limits.scatter_limit()) is some(fitted)
     and fitted.stretch <= limits.max_stretch
-    and coverage.is_supported(
+    and is_good_fit(
       Calibration { offset: fitted.center, matrix: fitted.to_sphere },
       readings,
       limits,
     )
+}
+
+spec fn is_good_fit(found: Calibration, readings: [Vec3<F64>], limits: FitLimits) -> Bool {
+  coverage.is_supported(found, readings, limits)
+    and is_covered(found, readings, limits)
+    and tumble_surrounds(coverage.calibrated(readings, found), limits)
 }
 
 fn close_fit(points: [Vec3<F64>], limits: FitLimits) -> Calibration? {
@@ -90,7 +103,7 @@ fn close_fit(points: [Vec3<F64>], limits: FitLimits) -> Calibration? {
   }
 
   claim if is_acceptable(points, limits) {
-    result is some(found) and coverage.is_supported(found, points, limits)
+    result is some(found) and is_good_fit(found, points, limits)
   }
 
   fitted = try fitting.fit(points, limits.scatter_limit())
@@ -152,6 +165,31 @@ fn probe(number: Int) -> Vec3<F64> {
   golden_angle = pi * (3.0 - 5.0.sqrt())
   angle = F64(number) * golden_angle
   vec3(radius * angle.cos(), radius * angle.sin(), z)
+}
+
+// A wait is one direction, however far its noise spreads, and all of its readings count there.
+fn has_enough_directions(fields: [Vec3<F64>], limits: FitLimits) -> Bool {
+  claim if result { coverage.surrounds(fields, limits.scatter_limit()) }
+
+  covers_sphere(waits.settled(fields), limits) and tumble_surrounds(fields, limits)
+}
+
+// Whether each direction has a good reading of its own. So whatever is taken for a wait, settling
+// it can't fill a hole.
+fn tumble_surrounds(fields: [Vec3<F64>], limits: FitLimits) -> Bool {
+  claim if result { coverage.surrounds(fields, limits.scatter_limit()) }
+
+  good = waits.shortened(fields.filter(field => is_on_sphere(field, limits)))
+  prove every target in probes {
+    if outnumber(directions_of(good), [], target) {
+      coverage.is_reached(target, fields, limits.scatter_limit())
+    }
+  } by {
+    one_is_enough(target, good, fields, limits)
+  }
+
+  prove identical(probes, coverage.spiral)
+  outnumber_everywhere(directions_of(good), [])
 }
 
 // Among enough good readings, junk hardly adds to the scatter, and some of it lands on the sphere

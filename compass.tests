@@ -258,7 +258,10 @@ test "up to 1 spike in 200 changes nothing, unless spikes spoil the coverage" (s
   most = good.size / 199
   all = good + any_spikes(edit rng, if rng.chance(0.5) { most } else { 1 + rng.below(most) })
   clean = calibration_of(good)
-  if covers_sphere(all.map(reading => clean.correct(reading.to_f32().to_f64())), FitLimits {}) {
+  if has_enough_directions(
+    all.map(reading => clean.correct(reading.to_f32().to_f64())),
+    FitLimits {},
+  ) {
     expect calibration_of(all) == clean
   } else {
     expect calibration_of(all) fails :too_few_directions | :poor_fit

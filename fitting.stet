@@ -5,6 +5,7 @@ import vectors { Vec3 }
 import extra/space { Mat3 }
 import ./ellipsoid { Ellipsoid }
 import ./spikes
+import ./waits
 
 // If a few of the readings are spikes, this is exactly the fit of the others.
 pub fn fit(readings: [Vec3<F64>], max_scatter: F64) -> Ellipsoid? {
@@ -52,7 +53,9 @@ fn cells_on(fitted: Ellipsoid, readings: [Vec3<F64>], max_scatter: F64) -> Int {
 // Each fit leaves out the readings that the one before it missed. Junk may pull the first fit away
 // from some good readings, which a later one takes back.
 fn fit_evenly(readings: [Vec3<F64>], max_scatter: F64) -> Ellipsoid? {
-  chosen = thinned(readings, try rough_center(readings))
+  // Left to the cells, a wait would fill its neighbors with the lopsided fringe of its noise.
+  brief = waits.shortened(readings, max_per_cell)
+  chosen = thinned(brief, try rough_center(brief))
   var fitted = try ellipsoid.fit(chosen)
   for _ in 0..refits {
     fitted = try ellipsoid.fit(chosen.filter(reading => is_close(reading, fitted, max_scatter)))

@@ -20,3 +20,18 @@ proof fn counts_agree(target: Vec3<F64>, fields: [Vec3<F64>], limits: FitLimits)
       .count(direction => is_near(direction, target))
     == near.size - near.count(field => is_on_sphere(field, limits))
 }
+
+proof fn one_is_enough(
+  target: Vec3<F64>,
+  good: [Vec3<F64>],
+  fields: [Vec3<F64>],
+  limits: FitLimits,
+) {
+  require every kept in good {
+    is_on_sphere(kept, limits) and any field in fields { identical(kept, field) }
+  }
+
+  claim if outnumber(good.map(field => field.normalize_or_zero()), [], target) {
+    coverage.is_reached(target, fields, limits.scatter_limit())
+  }
+}

@@ -17,7 +17,7 @@ pub spec fn is_supported(
   limits: FitLimits,
 ) -> Bool {
   fields = calibrated(readings, calibration)
-  scatter(counted(fields)) <= scatter_limit(limits) and covers_sphere(fields, scatter_limit(limits))
+  scatter(counted(fields)) <= scatter_limit(limits) and surrounds(fields, scatter_limit(limits))
 }
 
 // A limit of over 0.1 counts as 0.1.
@@ -46,23 +46,40 @@ pub spec fn squared_misses(fields: [Vec3<F64>]) -> F64 {
   squared_misses(fields[..fields.size - 1]) + (last.length() - 1.0).powi(2)
 }
 
+// Every spike is off the sphere, whatever the limit on scatter.
+pub spec fn is_on_sphere(field: Vec3<F64>, max_scatter: F64) -> Bool {
+  (field.length() - 1.0).abs() <= 1.5 * max_scatter and not is_spike(field)
+}
+
+// Each direction has a field on the sphere within 38° of it.
+pub spec fn surrounds(fields: [Vec3<F64>], max_scatter: F64) -> Bool {
+  opaque
+  every target in spiral { is_reached(target, fields, max_scatter) }
+}
+
+pub spec fn is_reached(target: Vec3<F64>, fields: [Vec3<F64>], max_scatter: F64) -> Bool {
+  opaque
+  any field in fields { is_near(field, target) and is_on_sphere(field, max_scatter) }
+}
+
 pub spec fn covers_sphere(fields: [Vec3<F64>], max_scatter: F64) -> Bool {
   opaque
   every target in spiral { is_covered(target, fields, max_scatter) }
 }
 
-// Over half of the fields within 38° of the target are on the sphere, so at least one is. Every
-// spike counts against that, whatever the limit on scatter.
+// Over half of the fields within 38° of the target are on the sphere.
 pub spec fn is_covered(target: Vec3<F64>, fields: [Vec3<F64>], max_scatter: F64) -> Bool {
   opaque
   near = fields_near(target, fields)
-  on_sphere =
-    near.count(field => (field.length() - 1.0).abs() <= 1.5 * max_scatter and not is_spike(field))
-  2 * on_sphere > near.size
+  2 * near.count(field => is_on_sphere(field, max_scatter)) > near.size
 }
 
 pub spec fn fields_near(target: Vec3<F64>, fields: [Vec3<F64>]) -> [Vec3<F64>] {
-  fields.filter(field => field.normalize_or_zero().dot(target) >= cosine_of_38)
+  fields.filter(field => is_near(field, target))
+}
+
+spec fn is_near(field: Vec3<F64>, target: Vec3<F64>) -> Bool {
+  field.normalize_or_zero().dot(target) >= cosine_of_38
 }
 
 const cosine_of_38 = 38.0.to_radians().cos()
