@@ -473,6 +473,25 @@ test "no wait costs a tumble while the scatter is within the limit" (seed: u32) 
   }
 }
 
+test "stretched turns are a poor fit, even after a wait" {
+  turns = List.filled_by(360, a => F64(a).to_radians()).flat_map(a => {
+    (sin, cos) = (a.sin(), a.cos())
+    [vec3(cos, sin, 0.0), vec3(cos, 0.0, 2.2 * sin), vec3(0.0, cos, 2.2 * sin)]
+  })
+
+  readings = turns + List.filled(each(0, 1500), vec3(1.0, 0.0, 0.0))
+  expect calibration_of(readings) fails :poor_fit
+  calibration = calibration_of(readings, FitLimits { max_stretch: 2.5 })
+  expect (calibration.matrix.z.z * 2.2).is_near(1.0, 0.001)
+}
+
+test "a noisy tumble is a poor fit, even after a wait in a pose that hides the noise" {
+  var rng = random.new(1)
+  directions = even_tumble + List.filled(each(0, 1500), vec3(1.0, 0.0, 0.0))
+  readings = with_noise(edit rng, directions, vec3(0.01, 0.01, each(0.06, 0.1)))
+  expect calibration_of(readings) fails :poor_fit
+}
+
 test "every direction is within 4° of a probe" (seed: u32) {
   var rng = random.new(seed)
   near = 4.0.to_radians().cos()
