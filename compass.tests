@@ -492,6 +492,37 @@ test "a noisy tumble is a poor fit, even after a wait in a pose that hides the n
   expect calibration_of(readings) fails :poor_fit
 }
 
+test "what points every way is a poor fit if it's stretched or noisy, wait or no wait" (seed: u32) {
+  var rng = random.new(seed)
+  (axes, cover) = (any_axes(edit rng), any_cover(edit rng))
+  (stretch, level) = if rng.chance(0.5) {
+    (2.1 + 3.0 * rng.float(), 0.02 * rng.float())
+  } else {
+    (1.0 + 0.5 * rng.float(), 0.04 + 0.02 * rng.float())
+  }
+
+  levels = any_noise(edit rng, level)
+  tumble = with_noise(edit rng, cover, levels)
+  wait = with_noise(edit rng, any_stay(edit rng, even_tumble), levels)
+  readings = each(tumble, with_wait(edit rng, tumble, wait))
+  stretched = readings.map(d => d + axes.x * (d.dot(axes.x) * (stretch - 1.0)))
+  expect calibration_of(stretched) fails :poor_fit
+}
+
+test "what doesn't point every way has too few directions, even after a wait" (seed: u32) {
+  var rng = random.new(seed)
+  axes = any_axes(edit rng)
+  directions = match rng.below(3) {
+    0 => circle(axes.x, 20.0 + 70.0 * rng.float())
+    1 => circle(axes.x, 90.0) + circle(axes.y, 90.0)
+    else => anywhere(edit rng, 2000).filter(d => d.dot(axes.x) < 0.5)
+  }
+
+  all = with_wait(edit rng, directions, any_stay(edit rng, directions))
+  readings = with_noise(edit rng, all, any_noise(edit rng, 0.01 * rng.float()))
+  expect calibration_of(readings.map(sensed)) fails :too_few_directions
+}
+
 test "every direction is within 4° of a probe" (seed: u32) {
   var rng = random.new(seed)
   near = 4.0.to_radians().cos()
