@@ -153,7 +153,7 @@ The claims are on the calls that you make, in collar.stet and track.stet, and in
 ## What's checked on every call
 The proofs show that these checks can't be skipped.
 - A calibration is only returned if the calibrated readings scatter by no more than `max_scatter` (taken as 0.1 at most), and cover the sphere. That means that each of 2,000 directions has a reading within 38° of it that's on the sphere: within 1.5 times `max_scatter` of it, and not a spike. Most of the readings within 38° are on it too, where those of a wait are all taken to have its direction. Finding the waits and their directions is only tested. Spikes are left out of the scatter only if they're at most 1 reading in 200, and never out of the coverage.
-  - Finite readings whose fit passes those checks and `max_stretch` are proved to be accepted, and so is one example of three full turns.
+  - Finite readings whose fit passes those checks, `max_stretch` and NOTES.md's checks on a noisy tumble are proved to be accepted, and so is one example of three full turns.
   - The checks see the readings through the fit, so they don't prove that the fit is right, or that the collar was really turned every way. They'd let through a fit that's several degrees out.
 - The path doesn't jump, even to reach a fix. Along each axis, no step is longer than 2.001 times the distance walked in it, plus an even share of the way between the fixes on either side, plus rounding. The rounding is 1.1 map units, and one more for each million samples in the stretch. So if two fixes are only a sample apart, the whole way between them is one step. A step beyond the limit would be a bug, and panics, unless the map's units are too small for the steps (NOTES.md).
 - A correction is only learned if more than half of the usable legs agree with it. That it's the medians, and isn't refused when they do agree, is only tested.
@@ -162,7 +162,7 @@ The proofs show that these checks can't be skipped.
 - Angles are within 0.01° of a plain F64 version (plain.tests), and match a simulated animal's. Within rounding of a limit, the two may disagree on whether there's an angle.
 - The path follows the headings and shares out each miss as a plain version does, and the check for jumps passes. The prover can't follow the way that positions are rounded.
 - Of two equally large sets of fixes, the shorter route wins, and the earlier if they differ only by rounding.
-- Good readings are calibrated accurately, even with junk or a long wait on the bench among them, and with one noisy axis or coarse whole counts. Forgiven spikes of any size leave exactly the calibration that the other readings give. One or two circles of readings are refused, and so is a level turn with junk or spikes. Holes of 55° are refused with any noise and any limits. Every direction is within 4° of one of the 2,000.
+- Good readings are calibrated accurately, even with junk or a long wait on the bench among them, and with one noisy axis or coarse whole counts. Forgiven spikes of any size leave exactly the calibration that the other readings give. One or two circles of readings are refused, and so is a level turn with junk or spikes. Holes of 55° are refused with any noise and any limits. A refusal gives the right reason, with a wait or without, and a wait doesn't hide a noisy tumble. Every direction is within 4° of one of the 2,000.
 - Speeds, and finding slips on any neck. Twitches change no slip, and a steep posture is the same as a rest.
 - Between neighboring fixes or ends, a thinned path has no more points than the fewest that would do for half the tolerance.
 - Legs and learned corrections match plain versions. After a learned correction is applied, most of the usable legs do end near their fixes.

@@ -92,9 +92,11 @@ pub spec fn is_acceptable(readings: [Vec3<F64>], limits: FitLimits) -> Bool {
 }
 
 spec fn is_good_fit(found: Calibration, readings: [Vec3<F64>], limits: FitLimits) -> Bool {
+  fields = coverage.calibrated(readings, found)
   coverage.is_supported(found, readings, limits)
     and is_covered(found, readings, limits)
-    and tumble_surrounds(coverage.calibrated(readings, found), limits)
+    and tumble_surrounds(fields, limits)
+    and tumble_noise(fields, limits) <= coverage.scatter_limit(limits)
 }
 
 fn close_fit(points: [Vec3<F64>], limits: FitLimits) -> Calibration? {
@@ -109,7 +111,9 @@ fn close_fit(points: [Vec3<F64>], limits: FitLimits) -> Calibration? {
   fitted = try fitting.fit(points, limits.scatter_limit())
   calibration = Calibration { offset: fitted.center, matrix: fitted.to_sphere }
   fields = points.map(point => calibration.correct(point))
-  if scatter(counted(fields)) <= limits.scatter_limit() and fitted.stretch <= limits.max_stretch {
+  if scatter(counted(fields)) <= limits.scatter_limit()
+      and tumble_noise(fields, limits) <= limits.scatter_limit()
+      and fitted.stretch <= limits.max_stretch {
     calibration
   } else {
     none
@@ -140,13 +144,36 @@ fn scatter(fields: [Vec3<F64>]) -> F64 {
   (squares / F64(fields.size)).sqrt()
 }
 
+// A long wait in a quiet pose would hide a noisy tumble in the scatter of all the readings. This
+// cuts the waits short, and leaves out the junk that the fit does.
+fn tumble_noise(fields: [Vec3<F64>], limits: FitLimits) -> F64 {
+  scatter(waits.shortened(fields.filter(field => fitting.is_close(field, limits.scatter_limit()))))
+}
+
+// Readings point every way if looser limits would accept them. Otherwise there's no fit to trust.
+fn reason_for_no_fit(points: [Vec3<F64>]) -> CalibrationError {
+  loosest = FitLimits { max_scatter: most_scatter, max_stretch: F64.infinity() }
+  if close_fit(points, loosest) is some(rough)
+      and has_enough_directions(points.map(point => rough.correct(point)), loosest) {
+    return :poor_fit
+  }
+
+  // A wait would drag the mean to its own side, unless there's hardly anything but the wait.
+  brief = waits.shortened(points)
+  is_all_wait = brief.size < 3 * waits.block_size
+  if surrounds_mean(if is_all_wait { points } else { brief }) {
+    :poor_fit
+  } else {
+    :too_few_directions
+  }
+}
+
 // Without a fit, the readings' mean is the best guess at their center, and a few that are far out
 // are the best guess at the spikes, which cover no direction.
-fn reason_for_no_fit(points: [Vec3<F64>]) -> CalibrationError {
+fn surrounds_mean(points: [Vec3<F64>]) -> Bool {
   inner = spikes.without_far_ones(points)
   middle = ellipsoid.mean(inner)
-  directions = directions_of(inner.map(point => point - middle))
-  if outnumber_everywhere(directions, []) { :poor_fit } else { :too_few_directions }
+  outnumber_everywhere(directions_of(inner.map(point => point - middle)), [])
 }
 
 // Readings that two different ellipsoids pass through, such as any two circles, always leave some

@@ -43,7 +43,7 @@ fn best_guess(readings: [Vec3<F64>], of_all: Ellipsoid?, max_scatter: F64) -> El
 fn cells_on(fitted: Ellipsoid, readings: [Vec3<F64>], max_scatter: F64) -> Int {
   var leads = [0; cell_count]
   for reading in readings {
-    vote = if is_close(reading, fitted, max_scatter) { 1 } else { -1 }
+    vote = if is_close(fitted.to_unit(reading), max_scatter) { 1 } else { -1 }
     leads[cell_of(fitted.to_unit(reading))] += vote
   }
 
@@ -58,7 +58,8 @@ fn fit_evenly(readings: [Vec3<F64>], max_scatter: F64) -> Ellipsoid? {
   chosen = thinned(brief, try rough_center(brief))
   var fitted = try ellipsoid.fit(chosen)
   for _ in 0..refits {
-    fitted = try ellipsoid.fit(chosen.filter(reading => is_close(reading, fitted, max_scatter)))
+    fitted =
+      try ellipsoid.fit(chosen.filter(reading => is_close(fitted.to_unit(reading), max_scatter)))
   }
 
   fitted
@@ -67,8 +68,8 @@ fn fit_evenly(readings: [Vec3<F64>], max_scatter: F64) -> Ellipsoid? {
 const refits = 4
 
 // Noise that's within `max_scatter` seldom goes three times as far.
-fn is_close(reading: Vec3<F64>, fitted: Ellipsoid, max_scatter: F64) -> Bool {
-  (fitted.to_unit(reading).length() - 1.0).abs() <= 3.0 * max_scatter
+pub fn is_close(field: Vec3<F64>, max_scatter: F64) -> Bool {
+  (field.length() - 1.0).abs() <= 3.0 * max_scatter
 }
 
 // Returns the center of the sphere that fits best. A crowd moves that far less than it moves the
