@@ -350,12 +350,19 @@ test "a caller can allow more stretch or scatter" {
   expect calibrate(noisy.axes(), FitLimits { max_scatter: 0.06 }) succeeds
 }
 
-// Readings up to `edge` radians from the equator, with about 12% noise.
-fn noisy_band(edge: F64) -> List<Vec3<F64>> {
+// Directions up to `edge` radians from the equator.
+fn band(edge: F64) -> List<Vec3<F64>> {
   List.filled_by(3000, n => {
     (k, latitude) = (F64(n), edge * (F64(n) / 1499.5 - 1.0))
     vec3(latitude.cos() * k.cos(), latitude.cos() * k.sin(), latitude.sin())
-      + vec3(k * k, 2.0 * k * k, 3.0 * k * k).map(angle => 0.17 * angle.sin_full_range())
+  })
+}
+
+// The same with about 12% noise.
+fn noisy_band(edge: F64) -> List<Vec3<F64>> {
+  directions = band(edge)
+  List.filled_by(directions.size, k => {
+    directions[k] + (vec3(1.0, 2.0, 3.0) * F64(k * k)).map(angle => 0.17 * angle.sin_full_range())
   })
 }
 
@@ -521,6 +528,13 @@ test "what doesn't point every way has too few directions, even after a wait" (s
   all = with_wait(edit rng, directions, any_stay(edit rng, directions))
   readings = with_noise(edit rng, all, any_noise(edit rng, 0.01 * rng.float()))
   expect calibration_of(readings.map(sensed)) fails :too_few_directions
+}
+
+test "a band that's noisy in x and y isn't stretched over its poles" {
+  var rng = random.new(u64(each(1..=12)))
+  readings = with_noise(edit rng, band(34.0.to_radians()), vec3(0.095, 0.095, 0.01))
+  expect readings.all(reading => reading.normalize_or_zero().z.abs() < 45.0.to_radians().cos())
+  expect calibration_of(readings, FitLimits { max_scatter: 0.1 }) fails :too_few_directions
 }
 
 test "every direction is within 4° of a probe" (seed: u32) {
