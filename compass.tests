@@ -537,6 +537,20 @@ test "a band that's noisy in x and y isn't stretched over its poles" {
   expect calibration_of(readings, FitLimits { max_scatter: 0.1 }) fails :too_few_directions
 }
 
+test "no noise within the limit hides a hole that's over 42°, wait or no wait" (seed: u32) {
+  var rng = random.new(seed)
+  directions = band((28.0 + 14.0 * rng.float()).to_radians())
+  level = 0.065 + 0.045 * rng.float()
+  levels = vec3(1.0, pick(edit rng, [1.0, 1.0, 0.5]), pick(edit rng, [0.05, 0.3, 1.0])) * level
+  tumble = with_noise(edit rng, directions, levels)
+  wait = with_noise(edit rng, any_stay(edit rng, directions), levels * pick(edit rng, [0.0, 1.0]))
+  if tumble.all(reading => reading.normalize_or_zero().z < 43.0.to_radians().cos()) {
+    readings = if rng.chance(0.5) { tumble } else { with_wait(edit rng, tumble, wait) }
+    expect calibration_of(readings.map(sensed), any_limits(edit rng)) fails :too_few_directions
+      | :poor_fit
+  }
+}
+
 test "every direction is within 4° of a probe" (seed: u32) {
   var rng = random.new(seed)
   near = 4.0.to_radians().cos()
