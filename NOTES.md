@@ -24,9 +24,10 @@ There are none.
 **Calibration**
 - The directions are too few if some direction has no readings within 38° of it, or no more on the sphere than off it. A reading is on the sphere if its calibrated strength is within 1.5 times `max_scatter` (so 4.5%) of the field's.
 - A wait is where the readings stay in one pose, to within their own noise, for two or more blocks of 32 in a row. For coverage, all of a wait's readings have its mean direction, and their own strengths. So a wait with the tumble's own noise doesn't cost a calibration while the scatter is within the limit, but one that's mostly off the sphere counts against its direction in full.
-- The 38° limit is tested at 2,000 directions, so a hole whose radius is up to 42° may pass.
+- The 38° limit is tested at 2,000 directions, so a hole whose radius is up to 42° may pass. It's judged through the fit, so with few readings and a scatter near 10%, one of about 45° can.
 - Calibration fails with `:poor_fit` if the readings point every way but scatter by over 3% or are stretched by over 2 to 1, with a wait or without. `FitLimits` changes both. A noisy collar that's held still gets this failure too.
 - The limit on scatter holds for all of the readings, and also for the tumble: those within three times `max_scatter` of the sphere, with each wait cut to 32. So a wait in a quiet pose doesn't get a noisy tumble accepted.
+- If the tumble scatters by over 5%, the directions are also too few if one has far fewer readings on the sphere within 38° than is usual, which is the lower quartile of the 2,000. It needs 3% of that for each 1% over, so 15% at the most. Otherwise the fit can stretch a noisy band until it hides holes of 55°.
 - A `max_scatter` of over 0.1 counts as 0.1 in every rule.
 - A spike is a finite reading whose calibrated strength is over 50% off. If no more than 1 reading in 200 is one, they're left out of the scatter, however large they are. Otherwise all count. A spike always counts against coverage, whatever `max_scatter` is, and a reading that isn't finite fails.
 - The fit leaves out readings that are over three times `max_scatter` (so 9%) off the sphere, and takes at most 128 from each wait, and from each patch of it that's about 25° wide. Apart from forgiven spikes, all readings still count in the scatter.

@@ -162,7 +162,7 @@ The proofs show that these checks can't be skipped.
 - Angles are within 0.01° of a plain F64 version (plain.tests), and match a simulated animal's. Within rounding of a limit, the two may disagree on whether there's an angle.
 - The path follows the headings and shares out each miss as a plain version does, and the check for jumps passes. The prover can't follow the way that positions are rounded.
 - Of two equally large sets of fixes, the shorter route wins, and the earlier if they differ only by rounding.
-- Good readings are calibrated accurately, even with junk or a long wait on the bench among them, and with one noisy axis or coarse whole counts. Forgiven spikes of any size leave exactly the calibration that the other readings give. One or two circles of readings are refused, and so is a level turn with junk or spikes. Holes of 55° are refused with any noise and any limits. A refusal gives the right reason, with a wait or without, and a wait doesn't hide a noisy tumble. Every direction is within 4° of one of the 2,000.
+- Good readings are calibrated accurately, even with junk or a long wait on the bench among them, and with one noisy axis or coarse whole counts. Forgiven spikes of any size leave exactly the calibration that the other readings give. One or two circles of readings are refused, and so is a level turn with junk or spikes. Holes of 55° are refused with any noise and any limits, and so is a noisy band with no reading within 43° of a pole. A refusal gives the right reason, with a wait or without, and a wait doesn't hide a noisy tumble. Every direction is within 4° of one of the 2,000.
 - Speeds, and finding slips on any neck. Twitches change no slip, and a steep posture is the same as a rest.
 - Between neighboring fixes or ends, a thinned path has no more points than the fewest that would do for half the tolerance.
 - Legs and learned corrections match plain versions. After a learned correction is applied, most of the usable legs do end near their fixes.

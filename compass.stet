@@ -201,7 +201,7 @@ fn has_enough_directions(fields: [Vec3<F64>], limits: FitLimits) -> Bool {
   covers_sphere(waits.settled(fields), limits) and tumble_surrounds(fields, limits)
 }
 
-// Whether each direction has a good reading of its own. So whatever is taken for a wait, settling
+// Whether each direction has good readings of its own. So whatever is taken for a wait, settling
 // it can't fill a hole.
 fn tumble_surrounds(fields: [Vec3<F64>], limits: FitLimits) -> Bool {
   claim if result { coverage.surrounds(fields, limits.scatter_limit()) }
@@ -217,6 +217,19 @@ fn tumble_surrounds(fields: [Vec3<F64>], limits: FitLimits) -> Bool {
 
   prove identical(probes, coverage.spiral)
   outnumber_everywhere(directions_of(good), [])
+    and is_more_than_fringe(directions_of(good), tumble_noise(fields, limits))
+}
+
+// No hole was seen to be hidden by less than 6.5% of noise, which leaves this a margin.
+const harmless_noise = 0.05
+
+// A lot of noise makes the fit stretch a band toward its poles, until the fringe of that noise is
+// near them. So the noisier the tumble, the more readings its emptiest direction needs, up to 15%
+// of what's usual. A lower quartile is usual even if the collar mostly went around one circle.
+fn is_more_than_fringe(directions: [Vec3<F64>], noise: F64) -> Bool {
+  if noise <= harmless_noise { return true }
+  counts = probes.map(target => directions.count(direction => is_near(direction, target))).sorted()
+  F64(counts[0]) >= 3.0 * (noise - harmless_noise) * F64(counts[probe_count / 4])
 }
 
 // Among enough good readings, junk hardly adds to the scatter, and some of it lands on the sphere

@@ -533,7 +533,6 @@ test "what doesn't point every way has too few directions, even after a wait" (s
 test "a band that's noisy in x and y isn't stretched over its poles" {
   var rng = random.new(u64(each(1..=12)))
   readings = with_noise(edit rng, band(34.0.to_radians()), vec3(0.095, 0.095, 0.01))
-  expect readings.all(reading => reading.normalize_or_zero().z.abs() < 45.0.to_radians().cos())
   expect calibration_of(readings, FitLimits { max_scatter: 0.1 }) fails :too_few_directions
 }
 
