@@ -1,7 +1,8 @@
 # Notes
 
 ## Open questions
-There are none.
+- Should a `max_scatter` of over 0.05 be allowed at all? Even at 0.1, a band that's noisy in only x and y passed with holes of 55°, against rule 4. So a tumble that scatters by over 5% now needs more than a few readings in each direction (below), which refuses some that used to pass.
+- Is a tumble that's too noisy by itself a poor fit, even if a wait in a quiet pose brings the whole scatter within the limit? It's taken to be, since the reason shouldn't depend on a wait. It used to be accepted.
 
 ## Rules that must always hold
 1. My path, full or thinned, passes exactly through every accepted fix, in whole map units.
@@ -23,7 +24,7 @@ There are none.
 ## Other rules
 **Calibration**
 - The directions are too few if some direction has no readings within 38° of it, or no more on the sphere than off it. A reading is on the sphere if its calibrated strength is within 1.5 times `max_scatter` (so 4.5%) of the field's.
-- A wait is where the readings stay in one pose, to within their own noise, for two or more blocks of 32 in a row. For coverage, all of a wait's readings have its mean direction, and their own strengths. So a wait with the tumble's own noise doesn't cost a calibration while the scatter is within the limit, but one that's mostly off the sphere counts against its direction in full.
+- A wait is where the readings stay in one pose, to within their own noise, for two or more blocks of 32 in a row. For coverage, all of a wait's readings have its mean direction, and their own strengths. So a wait with the tumble's own noise doesn't cost a calibration while the scatter is within the limit (README.md's limits have the exceptions), but one that's mostly off the sphere counts against its direction in full.
 - The 38° limit is tested at 2,000 directions, so a hole whose radius is up to 42° may pass. It's judged through the fit, so with few readings and a scatter near 10%, one of about 45° can.
 - Calibration fails with `:poor_fit` if the readings point every way but scatter by over 3% or are stretched by over 2 to 1, with a wait or without. `FitLimits` changes both. A noisy collar that's held still gets this failure too.
 - The limit on scatter holds for all of the readings, and also for the tumble: those within three times `max_scatter` of the sphere, with each wait cut to 32. So a wait in a quiet pose doesn't get a noisy tumble accepted.

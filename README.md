@@ -103,14 +103,20 @@ NOTES.md has the exact rules.
 ## Limits
 - One correction serves the whole track, so it can't follow a gait or a collar that changes along the way.
 - A correction can't tell a turned collar from a wrong declination.
-- Fixes are screened by the speeds before they're corrected. If the animal may be over four times as fast as your gait says, learn with a larger `speed_margin`, or good fixes will be rejected.
+- Learning screens fixes by the speeds that the track has so far. After a correction, fixes are screened by the corrected speeds. If the animal may be over four times as fast as your gait says, learn with a larger `speed_margin`, or good fixes will be rejected.
 - A speed that was cut to the top speed isn't restored by a smaller factor.
 - Of two fixes that contradict each other, with nothing else to decide, the earlier wins.
+- A wild fix that's within reach is believed, and can take the place of one good fix. Each hop is allowed twice `fix_error` afresh, so a burst of fixes can carry a resting animal a long way.
+- Failed fixes that are logged as (0, 0) win if they're the majority, so remove them first.
+- If the field's strength differs by over 15% from where you calibrated, you may get no headings. You still get a path, and only the track and `report_legs` show it.
+- A gap in headings or speeds also moves the rest of its leg, since the miss is shared over all of it.
 - On a coarse map, `fix_error` has to include the rounding to whole units.
 - In a thinned path, a point that marks a turn or a stop is often a little past it.
 - Positions are rounded to whole map units, so a tolerance of under about 1.5 keeps many points even on a straight walk.
 - An animal that only ever darts isn't judged for slips by default. Lower `min_bout_seconds` for one.
+- A sleeper's scratches can add up to a slip, sooner at low sample rates. A slip that comes and goes can be missed.
 - A `max_scatter` of over 0.1 counts as 0.1, so a compass that scatters by over 10% is refused even after a good tumble.
+- Give the compass's readings in order of time, since that's how a wait on the bench is found. With a tumble of only about 100 readings, or noise of over about 7%, a wait can still change the answer.
 - A disturbance of under 9% during calibration can turn headings by a few degrees.
 - Up to 1 compass reading in 200 may be a spike. But a burst of them that outnumbers the good readings in its direction still gets a calibration refused.
 
@@ -131,7 +137,7 @@ The claims are on the calls that you make, in collar.stet and track.stet, and in
 **The path**
 - It has a position for every sample, and passes exactly through every accepted fix.
 - The accepted fixes are ones that you gave. Each is within reach of the one before it, going by the collar's speeds and your `MapSettings`, and no larger set of your fixes is like that. The reach is added up in tiny whole parts of the top speed, and that it matches a plain sum in meters is only tested.
-- That doesn't prove that the accepted fixes are the good ones. A wild fix that's within reach can be accepted, even in place of a good one. And each hop is allowed twice `fix_error` afresh, so a burst of fixes can carry a resting animal a long way.
+- That doesn't prove that the accepted fixes are the good ones. See the limits above.
 - Each fix is listed as accepted or rejected, as many times as you gave it. A reason rightly says whether the fix is outside the recording, or shares its sample with an accepted one.
 - It fails with `:no_fix` exactly when no fix is within the recording. When it fails with `:off_map` is only tested.
 
