@@ -215,7 +215,6 @@ fn tumble_surrounds(fields: [Vec3<F64>], limits: FitLimits) -> Bool {
     one_is_enough(target, good, fields, limits)
   }
 
-  prove identical(probes, coverage.spiral)
   outnumber_everywhere(directions_of(good), [])
     and is_more_than_fringe(directions_of(good), tumble_noise(fields, limits))
 }

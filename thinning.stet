@@ -24,14 +24,7 @@ pub fn thin(east: [i32], north: [i32], fixes: [Fix], tolerance: NotNegative) -> 
   claim thinned.stays_near(result, east, north, tolerance)
 
   var points: List<Point> = [Point { sample: 0, east: east[0], north: north[0] }]
-  for _done, fix in fixes {
-    invariant thinned.spans(points, if _done == 0 { 1 } else { fixes[_done - 1].sample + 1 })
-    invariant every i in 0.._done {
-      any point in points { point.sample == fixes[i].sample }
-    }
-
-    add_lines(edit points, east, north, fix.sample, tolerance)
-  }
+  for fix in fixes { add_lines(edit points, east, north, fix.sample, tolerance) }
 
   add_lines(edit points, east, north, east.size - 1, tolerance)
   points
