@@ -121,7 +121,7 @@ NOTES.md has the exact rules.
 - Up to 1 compass reading in 200 may be a spike. But a burst of them that outnumbers the good readings in its direction still gets a calibration refused.
 
 ## What's proved
-The claims are on the calls that you make, in collar.stet and track.stet, and in proved.stet. Their terms are defined in rules/, separately from the code that they judge. But the claims take some values from the code as they are, so these are only tested: the compass's fit, each sample's measured angles and speed, the neck's angles, and each leg's sums and verdict.
+The claims are on the calls that you make, in collar.stet and track.stet, and in proved.stet. Their terms are defined in rules/, separately from the code that they judge. But the claims take some values from the code as they are, so these are only tested: the compass's fit, its waits, each sample's measured angles and speed, the neck's angles, and each leg's sums and verdict.
 
 **The track**
 - A sample has no heading if its calibrated field has the wrong strength or dip for your settings. Otherwise it has one from 0 to under 360, unless its gravity is unusable, or the animal or the field is nearly vertical. Those limits are as F32s work them out.
@@ -158,7 +158,7 @@ The claims are on the calls that you make, in collar.stet and track.stet, and in
 
 ## What's checked on every call
 The proofs show that these checks can't be skipped.
-- A calibration is only returned if the calibrated readings scatter by no more than `max_scatter` (taken as 0.1 at most), and cover the sphere. That means that each of 2,000 directions has a reading within 38° of it that's on the sphere: within 1.5 times `max_scatter` of it, and not a spike. Most of the readings within 38° are on it too, where those of a wait are all taken to have its direction. Finding the waits and their directions is only tested. Spikes are left out of the scatter only if they're at most 1 reading in 200, and never out of the coverage.
+- A calibration is only returned if the calibrated readings scatter by no more than `max_scatter` (taken as 0.1 at most), and cover the sphere. That means that each of 2,000 directions has a reading within 38° of it that's on the sphere: within 1.5 times `max_scatter` of it, and not a spike. Most of the readings within 38° are on it too, where those of a wait are all taken to have its direction. Finding the waits, and turning their readings that way, is only tested. Spikes are left out of the scatter only if they're at most 1 reading in 200, and never out of the coverage.
   - Finite readings whose fit passes those checks, `max_stretch` and NOTES.md's checks on a noisy tumble are proved to be accepted, and so is one example of three full turns.
   - The checks see the readings through the fit, so they don't prove that the fit is right, or that the collar was really turned every way. They'd let through a fit that's several degrees out.
 - The path doesn't jump, even to reach a fix. Along each axis, no step is longer than 2.001 times the distance walked in it, plus an even share of the way between the fixes on either side, plus rounding. The rounding is 1.1 map units, and one more for each million samples in the stretch. So if two fixes are only a sample apart, the whole way between them is one step. A step beyond the limit would be a bug, and panics, unless the map's units are too small for the steps (NOTES.md).

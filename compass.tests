@@ -368,8 +368,9 @@ fn noisy_band(edge: F64) -> List<Vec3<F64>> {
 
 test "a very noisy compass is refused, however much scatter is allowed" {
   limits = FitLimits { max_scatter: each(0.1, 0.15, 1.0) }
-  expect calibration_of(noisy_band(pi / 6.0), limits) fails :too_few_directions
-  expect calibration_of(noisy_band(pi / 2.0), limits) fails :poor_fit
+  wait = List.filled(each(0, 30_000), vec3(1.0, 0.0, 0.0))
+  expect calibration_of(noisy_band(pi / 6.0) + wait, limits) fails :too_few_directions
+  expect calibration_of(noisy_band(pi / 2.0) + wait, limits) fails :poor_fit
 }
 
 test "so is a collar that never moved" {
