@@ -194,4 +194,4 @@ A track keeps 16 bytes a sample and a path 8, and readings can be dropped once t
 
 Screening 100,000 fixes takes under 0.1 s. Each wild one is compared with all the fixes that it couldn't have come from, so the time can be quadratic. For 100,000 that are a second apart, it's 2 s if a tenth are at (0, 0), 10 to 20 s if the map's origin shifts halfway or nearly all contradict each other, and 40 s if only the collar's speeds show that they do.
 
-Calibrating from a tumble takes a few milliseconds. A wait before it adds up to 5 µs a reading, or 12 s for a day at 25 Hz. Spikes of many different sizes take a fit each, which can add about 10 µs a reading.
+Calibrating from a tumble takes a few milliseconds. A wait before it adds up to 6 µs a reading, or 13 s for a day at 25 Hz. A refusal can take as long, since finding its reason takes a second fit. Spikes of many different sizes take a fit each, which can add about 10 µs a reading.
