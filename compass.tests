@@ -451,6 +451,17 @@ test "nor does it fill a hole" {
   expect calibration_of(readings) fails :too_few_directions
 }
 
+test "a tumble between two waits is calibrated despite a spike, unless it has a hole" {
+  tumble = even_tumble.map(d => vec3(31.0, -12.0, 70.0) + d.times(vec3(54.0, 45.0, 49.0)))
+  var readings = List.filled(1500, tumble[0]) + tumble + List.filled(1500, tumble[1499])
+  readings[700] = vec3(10_000.0, 0.0, 0.0)
+  found = calibration_of(readings)
+  expect (found.offset - vec3(31.0, -12.0, 70.0)).max_abs_component() <= 0.001
+  scales = vec3(found.matrix.x.x, found.matrix.y.y, found.matrix.z.z)
+  expect (scales.times(vec3(54.0, 45.0, 49.0)) - vec3(1.0, 1.0, 1.0)).max_abs_component() <= 0.0001
+  expect calibration_of(readings.filter(reading => reading.z <= 94.5)) fails :too_few_directions
+}
+
 // Puts a wait before the readings, after them or among them.
 fn with_wait(edit rng: Rng, readings: [Vec3<F64>], wait: [Vec3<F64>]) -> List<Vec3<F64>> {
   at = rng.choice([0, readings.size, rng.below(readings.size)]) else panic("no choices")

@@ -60,6 +60,18 @@ test "a leg is blind if over a tenth of its distance has no heading" {
   expect leg_after(List.filled(50, Truth { ..disturbed, effort: 0.0 })).verdict == :usable
 }
 
+test "a gap in headings makes its leg blind, and moves the rest of that leg too" {
+  measured = track_of(List.filled(1000, Truth { heading: 90.0 }) + List.filled(1001, disturbed))
+  given = [fix_at(0, 0, 0), fix_at(2000, 1000, 1000)]
+  sketched = path.sketch(measured, given)
+  expect sketched.east[1000] == 1000 and sketched.north[1000] == 500
+  expect sketched.east[1500] == 1000 and sketched.north[1500] == 750
+
+  [leg] = legs_of(measured, given) else panic("there should be one leg")
+  expect leg.verdict == :blind and leg.walked.is_near(2000.0, 0.1)
+  expect leg.walked_without_heading.is_near(1000.0, 0.1) and leg.miss.is_near(1000.0, 0.1)
+}
+
 test "a leg is blind if over a tenth of its samples have no speed" {
   leg = leg_after(List.filled(19, lost))
   expect leg.verdict == :usable and leg.walked == 181.0 and leg.samples_without_speed == 19

@@ -61,6 +61,35 @@ test "a sleeping animal doesn't travel 15 km to a wild fix and back" {
   expect sketch(track, given, MapSettings { speed_margin: none }).accepted == given
 }
 
+test "each hop in a burst of fixes is allowed both fixes' errors afresh" {
+  track = track_of(List.filled(11, resting))
+  near = List.filled_by(11, i => fix_at(i, i32(100 * i), 0))
+  expect sketch(track, near).accepted == near
+
+  far = List.filled_by(11, i => fix_at(i, i32(101 * i), 0))
+  path = sketch(track, far)
+  expect path.accepted == [far[0]]
+  expect path.rejected == far[1..].map(fix => Rejection { fix, reason: :too_far })
+}
+
+test "failed fixes at the origin win if they're the majority" {
+  track = track_of(List.filled(401, Truth {}))
+  good: List<Fix> = [fix_at(100, 0, 5_000_100), fix_at(300, 0, 5_000_300)]
+  failed = fix_at(200, 0, 0)
+  outvoted = sketch(track, [fix_at(0, 0, 0), good[0], failed, good[1], fix_at(400, 0, 0)])
+  expect outvoted.rejected.map(rejection => rejection.fix) == good
+
+  path = sketch(track, [good[0], failed, good[1]])
+  expect path.accepted == good and path.rejected == [Rejection { fix: failed, reason: :too_far }]
+}
+
+test "a wild fix that makes a shorter route costs one good fix" {
+  truths = List.filled(1800, Truth {}) + List.filled(1800, resting) + List.filled(3601, eastward)
+  (good, wild) = (fix_at(1800, 0, 1800), fix_at(3600, 0, 1000))
+  given = [fix_at(0, 0, 0), good, wild, fix_at(5400, 1800, 1800), fix_at(7200, 3600, 1800)]
+  expect sketch(track_of(truths), given).rejected == [Rejection { fix: good, reason: :too_far }]
+}
+
 test "of two equally long routes the earlier wins, but a millimeter longer it loses" {
   track = track_of(List.filled(1001, Truth { heading: 45.0 }))
   (first, late, last) = (fix_at(0, 0, 0), fix_at(501, 750, 750), fix_at(1000, 770, 770))

@@ -45,6 +45,14 @@ test "an animal that twitches as it sleeps on its side hasn't slipped its collar
   expect slips_of(walk(300) + sleep + walk(300)) == []
 }
 
+test "a sleeper's scratches make a slip once they add up to a minute" {
+  nap = rest(2395, 90.0) + walk(5, 90.0)
+  expect find_slips(track_of(List.filled(12, nap).join([])))
+      is [Slip { from: 2395, to: 28_800, roll }]
+    and roll.is_near(90.0, 0.01)
+  expect find_slips(track_of(List.filled(11, nap).join([]))) == []
+}
+
 // Walks, with the collar straight or not, and rests in any position. A twitch lasts up to 3
 // seconds, and has at least 2 still ones on each side. The seed gives the same outing for any
 // `twitch`.

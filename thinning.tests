@@ -99,6 +99,13 @@ test "a rejected fix adds no point" {
   expect points_of(path, 50.0) == [(0, 0, 0), (500, 30, 0), (1000, 0, 0)]
 }
 
+test "a corrected track's path is thinned to its ends and its fix" {
+  var track = walk([(1001, northward)])
+  track.correct(collar.Correction { factor: 2.0, turn: 90.0 })
+  path = collar.sketch_path(track, [fix_at(500, 0, 0)])
+  expect points_of(path, 5.0) == [(0, -1000, 0), (500, 0, 0), (1000, 1000, 0)]
+}
+
 test "a circle takes few points, in any unit and anywhere on the map" {
   track = track_of(List.filled_by(6284, i => Truth { heading: (F64(i) / 1000.0).to_degrees() }))
   fix = each(origin, Fix { sample: 0, east: 2_000_000_000, north: -2_000_000_000 })
