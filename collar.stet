@@ -11,6 +11,7 @@
 
 pub module
 
+import ./calibration
 import ./compass
 import ./correction
 import ./fixes
@@ -33,9 +34,9 @@ import ./track
 pub type Axes = readings.Axes
 pub type Readings = readings.Readings
 
-pub type Calibration = compass.Calibration
-pub type CalibrationError = compass.CalibrationError
-pub type FitLimits = compass.FitLimits
+pub type Calibration = calibration.Calibration
+pub type CalibrationError = calibration.CalibrationError
+pub type FitLimits = calibration.FitLimits
 
 pub type Settings = settings.Settings
 pub type Mounting = mounting.Mounting

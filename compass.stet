@@ -5,7 +5,7 @@ part proofs/compass
 
 import math { pi }
 import vectors { Vec3, vec3 }
-import extra/space { Mat3 }
+import ./calibration { Calibration, CalibrationError, FitLimits }
 import ./ellipsoid
 import ./fitting
 import ./readings { Axes }
@@ -13,44 +13,12 @@ import ./rules/coverage
 import ./spikes
 import ./waits
 
-// The fields are public so that a calibration can be stored, or come from the collar's maker.
-pub data Calibration { offset: Vec3<F64>, matrix: Mat3<F64> }
-
-// Returns the field in the collar's axes, scaled so that the Earth's has a strength of 1.
-pub fn Calibration.correct(self, reading: Vec3<F64>) -> Vec3<F64> {
-  @matrix.apply(reading - @offset)
-}
-
-pub data FitLimits {
-  // The root mean square of the readings' distances from the sphere, as a part of its radius.
-  // Those that are over 50% off are left out, if they're no more than 1 in 200. A limit of over
-  // 0.1 counts as 0.1.
-  max_scatter: F64 = 0.03,
-
-  // The ellipsoid's longest axis divided by its shortest. With no limit, a noisy ring of readings
-  // could be stretched into a sphere.
-  max_stretch: F64 = 2.0,
-}
-
 // With any more scatter, a fit can stretch a band of readings, or mere noise, over the whole
 // sphere.
 const most_scatter = 0.1
 
-fn FitLimits.scatter_limit(self) -> F64 {
-  if @max_scatter > most_scatter { most_scatter } else { @max_scatter }
-}
-
-pub type CalibrationError = not_finite(Size) | too_few_directions | poor_fit
-
-pub CalibrationError is Shown {
-  fn text(self) -> Text {
-    match self {
-      :not_finite(sample) => "compass reading {sample} isn't finite"
-      :too_few_directions => "the readings cover too few directions, so turn the collar every way"
-      :poor_fit => "the readings don't lie on an ellipsoid within max_scatter and max_stretch, "
-        + "so the collar was held still or something magnetic was near it"
-    }
-  }
+fn scatter_limit(limits: FitLimits) -> F64 {
+  if limits.max_scatter > most_scatter { most_scatter } else { limits.max_scatter }
 }
 
 // Works out a calibration from compass readings, in any unit, that were taken while the collar was
@@ -82,7 +50,7 @@ pub spec fn is_covered(found: Calibration, readings: [Vec3<F64>], limits: FitLim
 
 pub spec fn is_acceptable(readings: [Vec3<F64>], limits: FitLimits) -> Bool {
   (every reading in readings { reading.is_finite() })
-    and fitting.fit(readings, limits.scatter_limit()) is some(fitted)
+    and fitting.fit(readings, scatter_limit(limits)) is some(fitted)
     and fitted.stretch <= limits.max_stretch
     and is_good_fit(
       Calibration { offset: fitted.center, matrix: fitted.to_sphere },
@@ -101,18 +69,18 @@ spec fn is_good_fit(found: Calibration, readings: [Vec3<F64>], limits: FitLimits
 
 fn close_fit(points: [Vec3<F64>], limits: FitLimits) -> Calibration? {
   claim if result is some(found) {
-    coverage.scatter(coverage.counted(coverage.calibrated(points, found))) <= limits.scatter_limit()
+    coverage.scatter(coverage.counted(coverage.calibrated(points, found))) <= scatter_limit(limits)
   }
 
   claim if is_acceptable(points, limits) {
     result is some(found) and is_good_fit(found, points, limits)
   }
 
-  fitted = try fitting.fit(points, limits.scatter_limit())
+  fitted = try fitting.fit(points, scatter_limit(limits))
   calibration = Calibration { offset: fitted.center, matrix: fitted.to_sphere }
   fields = points.map(point => calibration.correct(point))
-  if scatter(counted(fields)) <= limits.scatter_limit()
-      and tumble_noise(fields, limits) <= limits.scatter_limit()
+  if scatter(counted(fields)) <= scatter_limit(limits)
+      and tumble_noise(fields, limits) <= scatter_limit(limits)
       and fitted.stretch <= limits.max_stretch {
     calibration
   } else {
@@ -147,7 +115,7 @@ fn scatter(fields: [Vec3<F64>]) -> F64 {
 // A long wait in a quiet pose would hide a noisy tumble in the scatter of all the readings. This
 // cuts the waits short, and leaves out the junk that the fit does.
 fn tumble_noise(fields: [Vec3<F64>], limits: FitLimits) -> F64 {
-  scatter(waits.shortened(fields.filter(field => fitting.is_close(field, limits.scatter_limit()))))
+  scatter(waits.shortened(fields.filter(field => fitting.is_close(field, scatter_limit(limits)))))
 }
 
 // Readings point every way if looser limits would accept them. Otherwise there's no fit to trust.
@@ -196,7 +164,7 @@ fn probe(number: Int) -> Vec3<F64> {
 
 // A wait is one direction, however far its noise spreads, and all of its readings count there.
 fn has_enough_directions(fields: [Vec3<F64>], limits: FitLimits) -> Bool {
-  claim if result { coverage.surrounds(fields, limits.scatter_limit()) }
+  claim if result { coverage.surrounds(fields, scatter_limit(limits)) }
 
   covers_sphere(waits.settled(fields), limits) and tumble_surrounds(fields, limits)
 }
@@ -204,12 +172,12 @@ fn has_enough_directions(fields: [Vec3<F64>], limits: FitLimits) -> Bool {
 // Whether each direction has good readings of its own. So whatever is taken for a wait, settling
 // it can't fill a hole.
 fn tumble_surrounds(fields: [Vec3<F64>], limits: FitLimits) -> Bool {
-  claim if result { coverage.surrounds(fields, limits.scatter_limit()) }
+  claim if result { coverage.surrounds(fields, scatter_limit(limits)) }
 
   good = waits.shortened(fields.filter(field => is_on_sphere(field, limits)))
   prove every target in probes {
     if outnumber(directions_of(good), [], target) {
-      coverage.is_reached(target, fields, limits.scatter_limit())
+      coverage.is_reached(target, fields, scatter_limit(limits))
     }
   } by {
     one_is_enough(target, good, fields, limits)
@@ -234,12 +202,12 @@ fn is_more_than_fringe(directions: [Vec3<F64>], noise: F64) -> Bool {
 // Among enough good readings, junk hardly adds to the scatter, and some of it lands on the sphere
 // by chance. So a direction only counts if most of the readings near it are on the sphere.
 fn covers_sphere(fields: [Vec3<F64>], limits: FitLimits) -> Bool {
-  claim result == coverage.covers_sphere(fields, limits.scatter_limit())
+  claim result == coverage.covers_sphere(fields, scatter_limit(limits))
 
   good = fields.filter(field => is_on_sphere(field, limits))
   stray = fields.filter(field => not is_on_sphere(field, limits))
   prove every target in probes {
-    coverage.is_covered(target, fields, limits.scatter_limit())
+    coverage.is_covered(target, fields, scatter_limit(limits))
       == outnumber(directions_of(good), directions_of(stray), target)
   } by {
     counts_agree(target, fields, limits)
@@ -256,7 +224,7 @@ fn directions_of(fields: [Vec3<F64>]) -> List<Vec3<F64>> {
 // Most noise that's within `max_scatter` stays this close, and most junk that's well beyond it
 // doesn't.
 fn is_on_sphere(field: Vec3<F64>, limits: FitLimits) -> Bool {
-  (field.length() - 1.0).abs() <= 1.5 * limits.scatter_limit() and not spikes.is_spike(field)
+  (field.length() - 1.0).abs() <= 1.5 * scatter_limit(limits) and not spikes.is_spike(field)
 }
 
 fn outnumber_everywhere(good: [Vec3<F64>], stray: [Vec3<F64>]) -> Bool {

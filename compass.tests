@@ -1,5 +1,5 @@
 import random { Rng }
-import extra/space { Quat }
+import extra/space { Mat3, Quat }
 import ./columns { Columns }
 
 const hard_iron = vec3(310.0, -120.0, 75.0)

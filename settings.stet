@@ -1,6 +1,6 @@
 // What the package needs to know about a collar, the animal that wears it and the place.
 
-import ./compass { Calibration }
+import ./calibration { Calibration }
 import ./mounting { Mounting }
 
 pub type Positive = F64 where it > 0.0 and it.is_finite()

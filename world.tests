@@ -2,8 +2,8 @@
 
 import vectors { Vec3, vec3 }
 import extra/space { Mat3 }
+import ./calibration { Calibration }
 import ./columns { Columns }
-import ./compass { Calibration }
 import ./mounting { Mounting }
 import ./readings { Readings }
 import ./settings { Settings, Site }

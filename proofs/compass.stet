@@ -32,6 +32,6 @@ proof fn one_is_enough(
   }
 
   claim if outnumber(good.map(field => field.normalize_or_zero()), [], target) {
-    coverage.is_reached(target, fields, limits.scatter_limit())
+    coverage.is_reached(target, fields, scatter_limit(limits))
   }
 }

@@ -3,7 +3,7 @@
 
 import math { pi }
 import vectors { Vec3, vec3 }
-import ../compass { Calibration, FitLimits }
+import ../calibration { Calibration, FitLimits }
 import ../readings { Axes }
 
 pub spec fn points(field: Axes) -> [Vec3<F64>] {
