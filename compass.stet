@@ -6,20 +6,13 @@ part proofs/compass
 import math { pi }
 import vectors { Vec3, vec3 }
 import ./calibration { Calibration, CalibrationError, FitLimits }
+import ./closeness { ScatterLimit }
 import ./ellipsoid
 import ./fitting
 import ./readings { Axes }
 import ./rules/coverage
 import ./spikes
 import ./waits
-
-// With any more scatter, a fit can stretch a band of readings, or mere noise, over the whole
-// sphere.
-const most_scatter = 0.1
-
-fn scatter_limit(limits: FitLimits) -> F64 {
-  if limits.max_scatter > most_scatter { most_scatter } else { limits.max_scatter }
-}
 
 // Works out a calibration from compass readings, in any unit, that were taken while the collar was
 // turned every way.
@@ -35,11 +28,14 @@ pub fn calibrate(field: Axes, limits: FitLimits = FitLimits {}) -> Calibration {
     fail CalibrationError.not_finite(sample)
   }
 
-  calibration = close_fit(points, limits) else fail reason_for_no_fit(points)
-  fields = points.map(point => calibration.correct(point))
-  if not has_enough_directions(fields, limits) { fail CalibrationError.too_few_directions }
+  max_scatter = closeness.capped(limits.max_scatter)
+  fit = closeness.close_fit(points, max_scatter, limits.max_stretch)
+    else fail reason_for_no_fit(points)
+  if not has_enough_directions(fit.fields, fit.noise, max_scatter) {
+    fail CalibrationError.too_few_directions
+  }
 
-  calibration
+  fit.calibration
 }
 
 // Unlike those in rules/, these call real code, since nothing is proved about the fit or the waits.
@@ -50,7 +46,7 @@ pub spec fn is_covered(found: Calibration, readings: [Vec3<F64>], limits: FitLim
 
 pub spec fn is_acceptable(readings: [Vec3<F64>], limits: FitLimits) -> Bool {
   (every reading in readings { reading.is_finite() })
-    and fitting.fit(readings, scatter_limit(limits)) is some(fitted)
+    and fitting.fit(readings, coverage.scatter_limit(limits)) is some(fitted)
     and fitted.stretch <= limits.max_stretch
     and is_good_fit(
       Calibration { offset: fitted.center, matrix: fitted.to_sphere },
@@ -60,69 +56,18 @@ pub spec fn is_acceptable(readings: [Vec3<F64>], limits: FitLimits) -> Bool {
 }
 
 spec fn is_good_fit(found: Calibration, readings: [Vec3<F64>], limits: FitLimits) -> Bool {
-  fields = coverage.calibrated(readings, found)
+  (fields, max_scatter) = (coverage.calibrated(readings, found), coverage.scatter_limit(limits))
+  noise = closeness.tumble_noise(fields, max_scatter)
   coverage.is_supported(found, readings, limits)
     and is_covered(found, readings, limits)
-    and tumble_surrounds(fields, limits)
-    and tumble_noise(fields, limits) <= coverage.scatter_limit(limits)
-}
-
-fn close_fit(points: [Vec3<F64>], limits: FitLimits) -> Calibration? {
-  claim if result is some(found) {
-    coverage.scatter(coverage.counted(coverage.calibrated(points, found))) <= scatter_limit(limits)
-  }
-
-  claim if is_acceptable(points, limits) {
-    result is some(found) and is_good_fit(found, points, limits)
-  }
-
-  fitted = try fitting.fit(points, scatter_limit(limits))
-  calibration = Calibration { offset: fitted.center, matrix: fitted.to_sphere }
-  fields = points.map(point => calibration.correct(point))
-  if scatter(counted(fields)) <= scatter_limit(limits)
-      and tumble_noise(fields, limits) <= scatter_limit(limits)
-      and fitted.stretch <= limits.max_stretch {
-    calibration
-  } else {
-    none
-  }
-}
-
-// Returns the fields that count in the scatter.
-fn counted(fields: [Vec3<F64>]) -> List<Vec3<F64>> {
-  claim identical(result, coverage.counted(fields))
-
-  if not spikes.are_few(fields.count(field => spikes.is_spike(field)), fields.size) {
-    return fields
-  }
-
-  fields.filter(field => not spikes.is_spike(field))
-}
-
-fn scatter(fields: [Vec3<F64>]) -> F64 {
-  claim identical(result, coverage.scatter(fields))
-
-  var squares = 0.0
-  for at, field in fields {
-    invariant identical(squares, coverage.squared_misses(fields[..at]))
-
-    squares += (field.length() - 1.0).powi(2)
-  }
-
-  (squares / F64(fields.size)).sqrt()
-}
-
-// A long wait in a quiet pose would hide a noisy tumble in the scatter of all the readings. This
-// cuts the waits short, and leaves out the junk that the fit does.
-fn tumble_noise(fields: [Vec3<F64>], limits: FitLimits) -> F64 {
-  scatter(waits.shortened(fields.filter(field => fitting.is_close(field, scatter_limit(limits)))))
+    and tumble_surrounds(fields, noise, max_scatter)
+    and noise <= max_scatter
 }
 
 // Readings point every way if looser limits would accept them. Otherwise there's no fit to trust.
 fn reason_for_no_fit(points: [Vec3<F64>]) -> CalibrationError {
-  loosest = FitLimits { max_scatter: most_scatter, max_stretch: F64.infinity() }
-  if close_fit(points, loosest) is some(rough)
-      and has_enough_directions(points.map(point => rough.correct(point)), loosest) {
+  if closeness.close_fit(points, closeness.most_scatter, F64.infinity()) is some(rough)
+      and has_enough_directions(rough.fields, rough.noise, closeness.most_scatter) {
     return :poor_fit
   }
 
@@ -163,28 +108,27 @@ fn probe(number: Int) -> Vec3<F64> {
 }
 
 // A wait is one direction, however far its noise spreads, and all of its readings count there.
-fn has_enough_directions(fields: [Vec3<F64>], limits: FitLimits) -> Bool {
-  claim if result { coverage.surrounds(fields, scatter_limit(limits)) }
+fn has_enough_directions(fields: [Vec3<F64>], noise: F64, max_scatter: ScatterLimit) -> Bool {
+  claim if result { coverage.surrounds(fields, max_scatter) }
 
-  covers_sphere(waits.settled(fields), limits) and tumble_surrounds(fields, limits)
+  covers_sphere(waits.settled(fields), max_scatter) and tumble_surrounds(fields, noise, max_scatter)
 }
 
 // Whether each direction has good readings of its own. So whatever is taken for a wait, settling
 // it can't fill a hole.
-fn tumble_surrounds(fields: [Vec3<F64>], limits: FitLimits) -> Bool {
-  claim if result { coverage.surrounds(fields, scatter_limit(limits)) }
+fn tumble_surrounds(fields: [Vec3<F64>], noise: F64, max_scatter: ScatterLimit) -> Bool {
+  claim if result { coverage.surrounds(fields, max_scatter) }
 
-  good = waits.shortened(fields.filter(field => is_on_sphere(field, limits)))
+  good = waits.shortened(fields.filter(field => is_on_sphere(field, max_scatter)))
   prove every target in probes {
     if outnumber(directions_of(good), [], target) {
-      coverage.is_reached(target, fields, scatter_limit(limits))
+      coverage.is_reached(target, fields, max_scatter)
     }
   } by {
-    one_is_enough(target, good, fields, limits)
+    one_is_enough(target, good, fields, max_scatter)
   }
 
-  outnumber_everywhere(directions_of(good), [])
-    and is_more_than_fringe(directions_of(good), tumble_noise(fields, limits))
+  outnumber_everywhere(directions_of(good), []) and is_more_than_fringe(directions_of(good), noise)
 }
 
 // No hole was seen to be hidden by less than 6.5% of noise, which leaves this a margin.
@@ -201,16 +145,16 @@ fn is_more_than_fringe(directions: [Vec3<F64>], noise: F64) -> Bool {
 
 // Among enough good readings, junk hardly adds to the scatter, and some of it lands on the sphere
 // by chance. So a direction only counts if most of the readings near it are on the sphere.
-fn covers_sphere(fields: [Vec3<F64>], limits: FitLimits) -> Bool {
-  claim result == coverage.covers_sphere(fields, scatter_limit(limits))
+fn covers_sphere(fields: [Vec3<F64>], max_scatter: ScatterLimit) -> Bool {
+  claim result == coverage.covers_sphere(fields, max_scatter)
 
-  good = fields.filter(field => is_on_sphere(field, limits))
-  stray = fields.filter(field => not is_on_sphere(field, limits))
+  good = fields.filter(field => is_on_sphere(field, max_scatter))
+  stray = fields.filter(field => not is_on_sphere(field, max_scatter))
   prove every target in probes {
-    coverage.is_covered(target, fields, scatter_limit(limits))
+    coverage.is_covered(target, fields, max_scatter)
       == outnumber(directions_of(good), directions_of(stray), target)
   } by {
-    counts_agree(target, fields, limits)
+    counts_agree(target, fields, max_scatter)
   }
 
   prove identical(probes, coverage.spiral)
@@ -222,9 +166,11 @@ fn directions_of(fields: [Vec3<F64>]) -> List<Vec3<F64>> {
 }
 
 // Most noise that's within `max_scatter` stays this close, and most junk that's well beyond it
-// doesn't.
-fn is_on_sphere(field: Vec3<F64>, limits: FitLimits) -> Bool {
-  (field.length() - 1.0).abs() <= 1.5 * scatter_limit(limits) and not spikes.is_spike(field)
+// doesn't. With the limit capped, no spike does.
+fn is_on_sphere(field: Vec3<F64>, max_scatter: ScatterLimit) -> Bool {
+  claim result == coverage.is_on_sphere(field, max_scatter)
+
+  (field.length() - 1.0).abs() <= 1.5 * max_scatter
 }
 
 fn outnumber_everywhere(good: [Vec3<F64>], stray: [Vec3<F64>]) -> Bool {

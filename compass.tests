@@ -258,10 +258,9 @@ test "up to 1 spike in 200 changes nothing, unless spikes spoil the coverage" (s
   most = good.size / 199
   all = good + any_spikes(edit rng, if rng.chance(0.5) { most } else { 1 + rng.below(most) })
   clean = calibration_of(good)
-  if has_enough_directions(
-    all.map(reading => clean.correct(reading.to_f32().to_f64())),
-    FitLimits {},
-  ) {
+  fields = all.map(reading => clean.correct(reading.to_f32().to_f64()))
+  max_scatter = FitLimits {}.max_scatter
+  if has_enough_directions(fields, closeness.tumble_noise(fields, max_scatter), max_scatter) {
     expect calibration_of(all) == clean
   } else {
     expect calibration_of(all) fails :too_few_directions | :poor_fit
@@ -487,7 +486,7 @@ test "no wait costs a tumble while the scatter is within the limit" (seed: u32) 
   }
 
   fields = with_noise(edit rng, directions, levels).map(d => d.map(c => (c / step).round() * step))
-  if scatter(fields) <= 0.029 {
+  if closeness.scatter(fields) <= 0.029 {
     expect worst_error(edit rng, calibration_of(fields.map(sensed))) < 0.04
   }
 }
