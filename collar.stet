@@ -88,7 +88,9 @@ pub fn calibrate(field: Axes, limits: FitLimits = FitLimits {}) -> Calibration
   }
 
   // Most of those near each direction are on the sphere, where a wait's all have its direction.
-  claim if succeeds { compass.is_covered(result, coverage.points(field), limits) }
+  claim if succeeds {
+    compass.is_mostly_on_sphere(result, coverage.points(field), limits)
+  }
 
   // Finite readings aren't refused if their fit is like that. The fit itself is only tested.
   claim if compass.is_acceptable(coverage.points(field), limits) { succeeds }

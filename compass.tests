@@ -1,4 +1,6 @@
+import math { pi }
 import random { Rng }
+import vectors { vec3 }
 import extra/space { Mat3, Quat }
 import ./columns { Columns }
 
@@ -253,14 +255,14 @@ fn any_spikes(edit rng: Rng, count: Size) -> List<Vec3<F64>> {
 
 test "up to 1 spike in 200 changes nothing, unless spikes spoil the coverage" (seed: u32) {
   var rng = random.new(seed)
-  directions = any_cover(edit rng) + any_wait(edit rng, rng.below(each(1, 20_000)))
-  good = noisy_readings(edit rng, directions, 0.002 + 0.01 * rng.float())
+  poses = any_cover(edit rng) + any_wait(edit rng, rng.below(each(1, 20_000)))
+  good = noisy_readings(edit rng, poses, 0.002 + 0.01 * rng.float())
   most = good.size / 199
   all = good + any_spikes(edit rng, if rng.chance(0.5) { most } else { 1 + rng.below(most) })
   clean = calibration_of(good)
   fields = all.map(reading => clean.correct(reading.to_f32().to_f64()))
   max_scatter = FitLimits {}.max_scatter
-  if has_enough_directions(fields, closeness.tumble_noise(fields, max_scatter), max_scatter) {
+  if directions.are_enough(fields, closeness.tumble_noise(fields, max_scatter), max_scatter) {
     expect calibration_of(all) == clean
   } else {
     expect calibration_of(all) fails :too_few_directions | :poor_fit
@@ -565,6 +567,6 @@ test "every direction is within 4° of a probe" (seed: u32) {
   var rng = random.new(seed)
   near = 4.0.to_radians().cos()
   for direction in anywhere(edit rng, 50) + [vec3(0.0, 0.0, 1.0), vec3(0.0, 0.0, -1.0)] {
-    expect probes.any(target => target.dot(direction) >= near)
+    expect probes.targets.any(target => target.dot(direction) >= near)
   }
 }
