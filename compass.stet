@@ -1,16 +1,17 @@
 // Calibrates the compass. As a collar turns, the Earth's field traces a sphere in its readings, and
 // the metal in the collar shifts that sphere (hard iron) and stretches it (soft iron).
+//
+// fitting.stet proposes an ellipsoid, closeness.stet checks that the readings lie on it, and
+// directions.stet checks that they're all around it.
 
 import vectors { Vec3 }
 import ./calibration { Calibration, CalibrationError, FitLimits }
 import ./closeness
 import ./directions
-import ./ellipsoid
 import ./fitting
-import ./probes
 import ./readings { Axes }
+import ./refusal
 import ./rules/coverage
-import ./spikes
 import ./waits
 
 // Works out a calibration from compass readings, in any unit, that were taken while the collar was
@@ -29,7 +30,7 @@ pub fn calibrate(field: Axes, limits: FitLimits = FitLimits {}) -> Calibration {
 
   max_scatter = closeness.capped(limits.max_scatter)
   fit = closeness.close_fit(points, max_scatter, limits.max_stretch)
-    else fail reason_for_no_fit(points)
+    else fail refusal.reason_for_no_fit(points)
   if not directions.are_enough(fit.fields, fit.noise, max_scatter) {
     fail CalibrationError.too_few_directions
   }
@@ -65,29 +66,4 @@ spec fn is_good_fit(found: Calibration, readings: [Vec3<F64>], limits: FitLimits
     and is_mostly_on_sphere(found, readings, limits)
     and directions.tumble_surrounds(fields, noise, max_scatter)
     and noise <= max_scatter
-}
-
-// Readings point every way if looser limits would accept them. Otherwise there's no fit to trust.
-fn reason_for_no_fit(points: [Vec3<F64>]) -> CalibrationError {
-  if closeness.close_fit(points, closeness.most_scatter, F64.infinity()) is some(rough)
-      and directions.are_enough(rough.fields, rough.noise, closeness.most_scatter) {
-    return :poor_fit
-  }
-
-  // A wait would drag the mean to its own side, unless there's hardly anything but the wait.
-  brief = waits.shortened(points)
-  is_all_wait = brief.size < 3 * waits.block_size
-  if surrounds_mean(if is_all_wait { points } else { brief }) {
-    :poor_fit
-  } else {
-    :too_few_directions
-  }
-}
-
-// Without a fit, the readings' mean is the best guess at their center, and a few that are far out
-// are the best guess at the spikes, which cover no direction.
-fn surrounds_mean(points: [Vec3<F64>]) -> Bool {
-  inner = spikes.without_far_ones(points)
-  middle = ellipsoid.mean(inner)
-  probes.are_all_reached(probes.directions_of(inner.map(point => point - middle)))
 }

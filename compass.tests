@@ -3,6 +3,7 @@ import random { Rng }
 import vectors { vec3 }
 import extra/space { Mat3, Quat }
 import ./columns { Columns }
+import ./probes
 
 const hard_iron = vec3(310.0, -120.0, 75.0)
 
