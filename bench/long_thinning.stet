@@ -4,6 +4,7 @@
 import collar { Axes, Calibration, Fix, MapSettings, Path, Point, Readings, Settings, Track }
 import vectors { vec3 }
 import extra/space { Mat3 }
+import ../test/support/scripts { check }
 
 const month = 30 * 24 * 3600 * 25
 const origin = [Fix { sample: 0, east: 0, north: 0 }]
@@ -83,8 +84,4 @@ fn thin(name: Str, path: Path, tolerance: collar.NotNegative, limit: Duration) -
   }
 
   points
-}
-
-fn check(is_right: Bool, what: Str) {
-  if not is_right { panic("wrong result: {what}") }
 }

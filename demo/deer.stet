@@ -1,22 +1,13 @@
 // Simulates a deer and its collar, in place of a real collar's files.
 
-import collar { Axes, Fix, Readings }
-import random { Rng }
-import vectors { Vec2, Vec3, vec2, vec3 }
+import collar { Fix, Mounting, Readings, Settings, Site, Track }
+import random
+import vectors { Vec2, vec2, vec3 }
 import extra/space { Quat }
+import ./sensors { Sensor, compass_reading, fix_near, noise }
 
 pub const samples_per_second = 10
 const minute = 60 * samples_per_second
-
-pub type Sensor { x: List<F32> = [], y: List<F32> = [], z: List<F32> = [] }
-
-pub fn Sensor.axes(self) -> Axes { Axes { x: @x, y: @y, z: @z } }
-
-fn Sensor.record(edit self, reading: Vec3<F64>) {
-  @x.push(F32(reading.x))
-  @y.push(F32(reading.y))
-  @z.push(F32(reading.z))
-}
 
 pub data Outing {
   gravity: Sensor = Sensor {},
@@ -32,15 +23,8 @@ pub fn Outing.readings(self) -> Readings {
   Readings { gravity: @gravity.axes(), movement: @movement.axes(), field: @field.axes() }
 }
 
-fn noise(edit rng: Rng) -> Vec3<F64> { vec3(rng.normal(), rng.normal(), rng.normal()) }
-
-// In microtesla. The collar's battery shifts and stretches the Earth's field.
-fn compass_reading(edit rng: Rng, field: Vec3<F64>) -> Vec3<F64> {
-  field.times(vec3(54.0, 45.0, 49.0)) + vec3(31.0, -12.0, 70.0) + noise(edit rng) * 0.3
-}
-
 // The compass's readings while the collar is turned every way by hand.
-pub fn tumble() -> Sensor {
+fn tumble() -> Sensor {
   var rng = random.new(1), sensor = Sensor {}
   for _ in 0..minute {
     direction = noise(edit rng).normalize_or_zero()
@@ -48,6 +32,16 @@ pub fn tumble() -> Sensor {
   }
 
   sensor
+}
+
+// A track with no samples yet, whose settings suit the deer's collar and the place.
+pub fn empty_track() -> Track {
+  Track.new(Settings {
+    samples_per_second: F64(samples_per_second),
+    calibration: collar.calibrate(tumble().axes()),
+    mounting: Mounting { pitch: -15.0 },
+    site: Site { dip: 65.0 },
+  })
 }
 
 // Two hours with a fix every 15 minutes, of which the one at minute 60 is wild. The deer passes an
@@ -76,11 +70,7 @@ pub fn outing() -> Outing {
     found.truth.push(place)
     if sample % (15 * minute) == 0 {
       error = noise(edit rng).xy() * 4.0 + vec2(if now == 60 { 40_000.0 } else { 0.0 }, 0.0)
-      found.fixes.push(Fix {
-        sample,
-        east: whole(place.x + error.x),
-        north: whole(place.y + error.y),
-      })
+      found.fixes.push(fix_near(sample, place + error))
     }
 
     // The deer is a tenth faster than the package's default gait supposes.
@@ -89,8 +79,4 @@ pub fn outing() -> Outing {
   }
 
   found
-}
-
-fn whole(meters: F64) -> i32 {
-  i32(meters.round().to_int() else panic("the deer is nowhere"))
 }

@@ -1,22 +1,14 @@
 // Follows a simulated deer for two hours, and compares its sketched path with where it really went.
 
-import collar { Mounting, Settings, Site, Track }
+import collar
 import vectors { vec2 }
 import ./deer
 
 fn minute(sample: Int) -> Int { sample / (60 * deer.samples_per_second) }
 
 fn main() {
-  tumble = deer.tumble()
   outing = deer.outing()
-
-  var track = Track.new(Settings {
-    samples_per_second: F64(deer.samples_per_second),
-    calibration: collar.calibrate(tumble.axes()),
-    mounting: Mounting { pitch: -15.0 },
-    site: Site { dip: 65.0 },
-  })
-
+  var track = deer.empty_track()
   track.add(outing.readings())
   Console.print("{track.size()} samples, {track.heading.count(h => h.is_nan())} with no heading")
 

@@ -1,7 +1,7 @@
 // Prints a digest of the package's answers for inputs that are shared among the cores in various
 // ways. test/same_on_any_cores.sh compares what it prints on each number of them.
 
-import collar { Axes, Fix, MapSettings, Mounting, Readings, Settings, Site, SlipSettings, Track }
+import collar { Fix, MapSettings, SlipSettings, Track }
 import ../demo/deer
 
 fn main() {
@@ -9,7 +9,7 @@ fn main() {
   last = track.size() - 1
   print_columns(track)
   for spacing in [7, 9000, 1_000_003] {
-    fixes = List.filled_by(last / spacing + 1, n => fix_at(n * spacing, i32(n % 40)))
+    fixes = List.filled_by(last / spacing + 1, n => fix_on_line(n * spacing, i32(n % 40)))
     for units_per_meter in [1.0, 1000.0] {
       print_path(track, fixes, MapSettings { units_per_meter })
     }
@@ -20,18 +20,18 @@ fn main() {
   // The collar's speeds rule out some of these.
   print_path(
     track,
-    List.filled_by(last / 9000, n => fix_at(n * 9000, i32(n * n % 7 * 500))),
+    List.filled_by(last / 9000, n => fix_on_line(n * 9000, i32(n * n % 7 * 500))),
     MapSettings {},
   )
 
   // One leg crosses nearly all of the map, where its sums round the most.
   carried = MapSettings { units_per_meter: 1000.0, speed_margin: none }
-  print_path(track, [fix_at(0, -2_000_000_000), fix_at(last, 2_000_000_000)], carried)
+  print_path(track, [fix_on_line(0, -2_000_000_000), fix_on_line(last, 2_000_000_000)], carried)
 
   // Only the first core's share leaves the map, and then only the last one's.
   edge = i32.max_value()
-  print_path(track, [fix_at(last / 2, edge), fix_at(last, 0)], carried)
-  print_path(track, [fix_at(0, 0), fix_at(last / 2, edge)], carried)
+  print_path(track, [fix_on_line(last / 2, edge), fix_on_line(last, 0)], carried)
+  print_path(track, [fix_on_line(0, 0), fix_on_line(last / 2, edge)], carried)
 
   for max_roll in [1.0, 5.6, 30.0] {
     for window_seconds in [0.1, 5.0, 2000.0] {
@@ -48,14 +48,8 @@ fn main() {
 
 // Forty of the demo's outings, each cut into two batches at a different place.
 fn measure() -> Track {
-  (tumble, outing) = (deer.tumble(), deer.outing())
-  var track = Track.new(Settings {
-    samples_per_second: F64(deer.samples_per_second),
-    calibration: collar.calibrate(tumble.axes()),
-    mounting: Mounting { pitch: -15.0 },
-    site: Site { dip: 65.0 },
-  })
-
+  outing = deer.outing()
+  var track = deer.empty_track()
   for lap in 0..40 {
     cut = 1024 * lap + lap % 3
     track.add(outing.readings().between(0, cut))
@@ -65,7 +59,8 @@ fn measure() -> Track {
   track
 }
 
-fn fix_at(sample: Int, east: i32) -> Fix { Fix { sample, east, north: east / 3 } }
+// The fixes all lie along one slanted line.
+fn fix_on_line(sample: Int, east: i32) -> Fix { Fix { sample, east, north: east / 3 } }
 
 fn print_columns(track: Track) {
   for column in [track.pitch[..], track.roll[..], track.heading[..], track.speed[..]] {

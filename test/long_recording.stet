@@ -1,8 +1,9 @@
 // Runs a long recording through the package, checks the results and prints the time of each stage.
 // The recording is the demo's outing over and over, for a week or for the days that are given.
 
-import collar { Fix, Mounting, Settings, Site, Track }
+import collar { Fix }
 import ../demo/deer
+import ./support/scripts { check, days_given }
 
 fn timed<T: Owned, E>(stage: Str, samples: Int, work: fn() -> T fails E) -> T fails E {
   start = Clock.monotonic()
@@ -14,13 +15,8 @@ fn timed<T: Owned, E>(stage: Str, samples: Int, work: fn() -> T fails E) -> T fa
 }
 
 fn main() {
-  days = match Env.args() {
-    [] => 7
-    [word] => word.to_int() else panic("give a number of days")
-    else => panic("give a number of days")
-  }
-
-  (tumble, outing, laps) = (deer.tumble(), deer.outing(), 12 * days)
+  days = days_given(7)
+  (outing, laps) = (deer.outing(), 12 * days)
   lap = outing.truth.size
   samples = laps * lap
   Console.print("{days} days, {samples.with_commas()} samples")
@@ -36,13 +32,7 @@ fn main() {
     }
   }
 
-  var track = Track.new(Settings {
-    samples_per_second: F64(deer.samples_per_second),
-    calibration: collar.calibrate(tumble.axes()),
-    mounting: Mounting { pitch: -15.0 },
-    site: Site { dip: 65.0 },
-  })
-
+  var track = deer.empty_track()
   _ = timed("posture", samples, () => {
     for _ in 0..laps { track.add(outing.readings()) }
     track.size()
@@ -82,8 +72,4 @@ fn main() {
   left = collar.learn_correction(track, fixes).correction
   check(left.factor.is_near(1.0, 0.001) and left.turn.is_near(0.0, 0.01), "what's left to correct")
   check(collar.find_slips(track) == slips, "slips after a correction")
-}
-
-fn check(is_right: Bool, what: Str) {
-  if not is_right { panic("wrong result: {what}") }
 }

@@ -5,6 +5,7 @@
 import collar { Mounting, Settings, Site, Track }
 import random
 import ./support/herd
+import ./support/scripts { check, days_given }
 
 const collars = 6
 
@@ -20,12 +21,7 @@ fn Stopwatch.time<T: Owned, E>(edit self, stage: Stage, work: fn() -> T fails E)
 }
 
 fn main() {
-  days = match Env.args() {
-    [] => 30
-    [word] => word.to_int() else panic("give a number of days")
-    else => panic("give a number of days")
-  }
-
+  days = days_given(30)
   var rng = random.new(2), watch = Stopwatch {}
   hours = herd.simulate_hours(edit rng)
   for _ in 0..collars {
@@ -82,8 +78,4 @@ fn summary(track: Track, path: collar.Path, slips: [collar.Slip]) -> Text {
   "{100 * resting / track.size()}% at rest, {headless} with no heading, "
     + "{path.rejected.size} wild fixes, digest {digest.hex(16)}, "
     + "slips {slips.map(slip => (slip.from, slip.to, slip.roll))}"
-}
-
-fn check(is_right: Bool, what: Str) {
-  if not is_right { panic("wrong result: {what}") }
 }

@@ -1,31 +1,16 @@
 // Simulates the collars of a study. Simulating a sample takes far longer than measuring it, so a
 // month is put together from the hours of one day, and from a few in which the collar has slipped.
 
-import collar { Axes, Fix, Readings }
+import collar { Fix, Readings }
 import random { Rng }
-import vectors { Vec2, Vec3, vec2, vec3 }
+import vectors { Vec2, vec2, vec3 }
 import extra/space { Quat }
+import ../../demo/sensors { Sensor, compass_reading, fix_near, noise }
 
 pub const samples_per_second = 25
 const minute = 60 * samples_per_second
 pub const hour = 60 * minute
 const between_fixes = 15 * minute
-
-pub type Sensor { x: List<F32> = [], y: List<F32> = [], z: List<F32> = [] }
-
-pub fn Sensor.axes(self) -> Axes { Axes { x: @x, y: @y, z: @z } }
-
-fn Sensor.record(edit self, reading: Vec3<F64>) {
-  @x.push(F32(reading.x))
-  @y.push(F32(reading.y))
-  @z.push(F32(reading.z))
-}
-
-fn noise(edit rng: Rng) -> Vec3<F64> { vec3(rng.normal(), rng.normal(), rng.normal()) }
-
-fn compass_reading(edit rng: Rng, field: Vec3<F64>) -> Vec3<F64> {
-  field.times(vec3(54.0, 45.0, 49.0)) + vec3(31.0, -12.0, 70.0) + noise(edit rng) * 0.3
-}
 
 // Five minutes in which the collar is turned by hand, smoothly, about an axis that wanders.
 pub fn tumble(edit rng: Rng) -> Sensor {
@@ -117,14 +102,10 @@ pub fn deploy(edit rng: Rng, hours: [Hour], days: Size) -> Deployment {
       error = noise(edit rng).xy()
       seen = place + if is_wild { error.normalize_or_zero() * 60_000.0 } else { error * 4.0 }
       sample = now * hour + quarter * between_fixes
-      found.fixes.push(Fix { sample, east: whole(seen.x), north: whole(seen.y) })
+      found.fixes.push(fix_near(sample, seen))
       place += leg
     }
   }
 
   found
-}
-
-fn whole(meters: F64) -> i32 {
-  i32(meters.round().to_int() else panic("the animal is nowhere"))
 }
