@@ -3,6 +3,8 @@ import random { Rng }
 import vectors { vec3 }
 import extra/space { Mat3, Quat }
 import ./columns { Columns }
+import ./demo/sensors { noise }
+import ./draws { pick }
 import ./probes
 
 const hard_iron = vec3(310.0, -120.0, 75.0)
@@ -12,8 +14,6 @@ const soft_iron = Mat3 {
   y: vec3(4.0, 43.0, 3.0),
   z: vec3(-2.0, 3.0, 49.0),
 }
-
-fn noise(edit rng: Rng) -> Vec3<F64> { vec3(rng.normal(), rng.normal(), rng.normal()) }
 
 fn anywhere(edit rng: Rng, count: Size) -> List<Vec3<F64>> {
   List.filled_by(count, _ => noise(edit rng).normalize_or_zero())
@@ -381,8 +381,6 @@ test "so is a collar that never moved" {
   expect calibration_of(still, FitLimits { max_scatter: each(0.4, 1.0) }) fails :poor_fit
 }
 
-fn pick(edit rng: Rng, choices: [F64]) -> F64 { rng.choice(choices) else panic("no choices") }
-
 // The noise on each axis, which is the same on all three or mostly on one or two. It scatters a
 // tumble by about `level`.
 fn any_noise(edit rng: Rng, level: F64) -> Vec3<F64> {
@@ -466,12 +464,12 @@ test "a tumble between two waits is calibrated despite a spike, unless it has a 
 
 // Puts a wait before the readings, after them or among them.
 fn with_wait(edit rng: Rng, readings: [Vec3<F64>], wait: [Vec3<F64>]) -> List<Vec3<F64>> {
-  at = rng.choice([0, readings.size, rng.below(readings.size)]) else panic("no choices")
+  at = pick(edit rng, [0, readings.size, rng.below(readings.size)])
   readings[..at] + wait + readings[at..]
 }
 
 fn any_stay(edit rng: Rng, poses: [Vec3<F64>]) -> List<Vec3<F64>> {
-  List.filled(100 + rng.below(30_000), rng.choice(poses) else panic("no poses"))
+  List.filled(100 + rng.below(30_000), pick(edit rng, poses))
 }
 
 test "no wait costs a tumble while the scatter is within the limit" (seed: u32) {

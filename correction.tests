@@ -1,4 +1,5 @@
 import random { Rng }
+import ./draws { pick }
 import ./fixes { Fix }
 import ./path { MapSettings }
 import ./settings { Gait, Settings }
@@ -53,8 +54,6 @@ test "fixes are screened by the corrected speeds" {
   expect path.sketch(measured, [origin, near]).accepted == [origin, near]
   expect path.sketch(measured, [origin, Fix { ..near, east: 8360 }]).accepted == [origin]
 }
-
-fn pick(edit rng: Rng, choices: [F64]) -> F64 { rng.choice(choices) else panic("no choices") }
 
 fn any_truth(edit rng: Rng) -> Truth {
   Truth {

@@ -1,18 +1,17 @@
 import random
 import extra/space { Quat }
+import ./demo/sensors { noise }
 
 type Axis = Int where 1 <= it <= 5
 
 test "an ellipsoid is recovered from points on it" (seed: u32, a: Axis, b: Axis, c: Axis) {
   var rng = random.new(seed)
-  center = vec3(rng.normal(), rng.normal(), rng.normal()) * 1000.0
+  center = noise(edit rng) * 1000.0
   turn = Mat3.from_quat(Quat.from_euler(:zyx, rng.normal(), rng.normal(), rng.normal()))
   axes = vec3(F64(a), F64(b), F64(c)) * each(0.001, 40.0)
   from_sphere = turn.times(Mat3.from_scale(axes)).times(turn.transpose())
   var directions = List<Vec3<F64>>()
-  for _ in 0..40 {
-    directions.push(vec3(rng.normal(), rng.normal(), rng.normal()).normalize_or_zero())
-  }
+  for _ in 0..40 { directions.push(noise(edit rng).normalize_or_zero()) }
 
   points = directions.map(direction => center + from_sphere.apply(direction))
   found = fit(points) else panic("no fit")

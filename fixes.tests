@@ -1,4 +1,5 @@
 import random
+import ./world { fix_at }
 
 // With no speeds, each sample allows 2 units.
 const no_speeds = [F32.nan(); 50]
@@ -12,11 +13,9 @@ const reach = Reach {
   slack: 1.0,
 }
 
-fn fix_at(sample: Int, east: i32) -> Fix { Fix { sample, east, north: 0 } }
-
 test "a wild fix costs only itself, wherever it comes" {
   wild_at = each(0..5)
-  var good = List.filled_by(5, i => fix_at(10 * i, i32(5 * i)))
+  var good = List.filled_by(5, i => fix_at(10 * i, i32(5 * i), 0))
   var all = copy good
   all[wild_at].east = each(-40, 60, i32.max_value(), i32.min_value())
   _ = good.remove(wild_at)
@@ -25,19 +24,19 @@ test "a wild fix costs only itself, wherever it comes" {
 }
 
 test "the reach is the top speed for the time between, plus the slack" {
-  expect screen([fix_at(0, 0), fix_at(10, 21)], 11, reach).accepted.size == 2
-  expect screen([fix_at(0, 0), fix_at(10, 22)], 11, reach).accepted == [fix_at(0, 0)]
+  expect screen([fix_at(0, 0, 0), fix_at(10, 21, 0)], 11, reach).accepted.size == 2
+  expect screen([fix_at(0, 0, 0), fix_at(10, 22, 0)], 11, reach).accepted == [fix_at(0, 0, 0)]
 }
 
 test "fixes may be unsorted, repeated or outside the recording" {
-  (first, last) = (fix_at(0, 0), fix_at(9, 3))
-  (early, late) = (fix_at(each(-1, Int.min_value()), 0), fix_at(each(10, Int.max_value()), 3))
-  found = screen([late, last, fix_at(9, 8), early, first, first], 10, reach)
+  (first, last) = (fix_at(0, 0, 0), fix_at(9, 3, 0))
+  (early, late) = (fix_at(each(-1, Int.min_value()), 0, 0), fix_at(each(10, Int.max_value()), 3, 0))
+  found = screen([late, last, fix_at(9, 8, 0), early, first, first], 10, reach)
   expect found.accepted == [first, last]
   expect found.rejected == [
     Rejection { fix: early, reason: :outside_recording },
     Rejection { fix: first, reason: :repeated },
-    Rejection { fix: fix_at(9, 8), reason: :repeated },
+    Rejection { fix: fix_at(9, 8, 0), reason: :repeated },
     Rejection { fix: late, reason: :outside_recording },
   ]
 }
@@ -94,7 +93,7 @@ test "on a route of any length, only a real difference beats the earlier fix" (s
   }
 
   end = 10 * (count + 1)
-  (first, last) = (fix_at(0, 0), fix_on_line(end, end * pace, east, north))
+  (first, last) = (fix_at(0, 0, 0), fix_on_line(end, end * pace, east, north))
   speed = List.filled(end + 1, F32.nan())
   limit = Reach { ..reach, speed, per_sample: 2.0 * F64(pace) * F64(east).hypot(F64(north)) }
   expect screen([first, last] + late + early, end + 1, limit).accepted == [first] + early + [last]

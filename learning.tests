@@ -1,9 +1,7 @@
 import random { Rng }
 import ./collar { Fix, SlipSettings, Track, learn_correction, report_legs, sketch_path }
 import ./settings { Settings }
-import ./world { Truth, is_near_angle, track_of, usual }
-
-fn fix_at(sample: Int, east: i32, north: i32) -> Fix { Fix { sample, east, north } }
+import ./world { Truth, fix_at, is_near_angle, track_of, usual }
 
 fn Learned.is_near(self, factor: F64, turn: F64) -> Bool {
   @correction.factor.is_near(factor, 0.001) and is_near_angle(F32(@correction.turn), turn)

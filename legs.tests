@@ -1,12 +1,11 @@
 import random { Rng }
 import ./correction { Correction }
+import ./draws { pick }
 import ./settings { Settings }
-import ./world { Truth, track_of, usual }
+import ./world { Truth, fix_at, track_of, usual }
 
 const disturbed = Truth { strength: 2.0 }
 const lost = Truth { effort: F64.nan() }
-
-fn fix_at(sample: Int, east: i32, north: i32) -> Fix { Fix { sample, east, north } }
 
 fn legs_of(
   measured: Track,
@@ -117,8 +116,6 @@ test "a slip reaches only the legs that have one of its samples" {
   expect legs_of(measured, given).map(leg => leg.verdict)
     == [:short, :slipped, :slipped, :slipped, :short]
 }
-
-fn pick(edit rng: Rng, choices: [F64]) -> F64 { rng.choice(choices) else panic("no choices") }
 
 // Spells of walking, rest, slipping and bad readings, some of which are longer than a block.
 fn any_spells(edit rng: Rng) -> Track {

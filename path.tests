@@ -1,12 +1,11 @@
 import random { Rng }
+import ./draws { pick }
 import ./settings { Gait, NotNegative, Settings }
 import ./stepwise
-import ./world { Truth, track_of, usual }
+import ./world { Truth, fix_at, track_of, usual }
 
 const eastward = Truth { heading: 90.0 }
 const resting = Truth { effort: 0.0 }
-
-fn fix_at(sample: Int, east: i32, north: i32) -> Fix { Fix { sample, east, north } }
 
 test "with one fix, the steps run backward and forward from it" {
   path = sketch(track_of(List.filled(5, eastward)), [fix_at(2, 100, 7)])
@@ -145,8 +144,6 @@ test "a lost reading with no limit on speed doesn't upset the fixes after it" {
   expect sketch(track, good + [fix_at(900, 0, 15_000)]).accepted == good
 }
 
-fn pick(edit rng: Rng, choices: [F64]) -> F64 { rng.choice(choices) else panic("no choices") }
-
 // The map units by which fixes at these two samples may be apart.
 fn plain_reach(track: Track, map: MapSettings, from: Int, to: Int) -> F64 {
   top = track.settings.gait.top_speed
@@ -231,7 +228,7 @@ fn any_outing(seed: u64, min_size: Size = 1) -> (Track, List<Fix>) {
   var rng = random.new(seed), heading = 0.0
   truths = List.filled_by(min_size + rng.below(700), _ => {
     heading += 10.0 * rng.normal()
-    effort = rng.choice([0.0, 0.0, 0.1, 0.25, 1.0, F64.nan()]) else panic("no choices")
+    effort = pick(edit rng, [0.0, 0.0, 0.1, 0.25, 1.0, F64.nan()])
     Truth { heading, effort, strength: if rng.chance(0.1) { 2.0 } else { 1.0 } }
   })
 
@@ -351,14 +348,14 @@ test "a jump is noticed anywhere in a leg, even on the last step to a fix" {
 // worst for the drift.
 fn any_straight_outing(edit rng: Rng, reach: i32) -> (Track, List<Fix>) {
   heading = if rng.chance(0.5) { F64(90 * rng.below(4)) } else { 360.0 * rng.float() }
-  moving = rng.choice([0.0, 0.01, 0.5, 1.0]) else panic("no choices")
-  truths = List.filled_by(1 + rng.below(rng.choice([4, 900]) else panic("no choices")), _ => {
+  moving = pick(edit rng, [0.0, 0.01, 0.5, 1.0])
+  truths = List.filled_by(1 + rng.below(pick(edit rng, [4, 900])), _ => {
     effort = if rng.chance(moving) { 5.0 * rng.float() } else { 0.0 }
     Truth { heading, effort, strength: if rng.chance(0.01) { 2.0 } else { 1.0 } }
   })
 
   given = List.filled_by(1 + rng.below(4), _ => {
-    along = F64(reach) * (rng.choice([0.0, 0.0, -1.0, 1.0, rng.float()]) else panic("no choices"))
+    along = F64(reach) * pick(edit rng, [0.0, 0.0, -1.0, 1.0, rng.float()])
     (east, north) = (along * heading.to_radians().sin(), along * heading.to_radians().cos())
     fix_at(rng.below(truths.size), i32(east.to_int_clamped()), i32(north.to_int_clamped()))
   })

@@ -1,6 +1,8 @@
 import random { Rng }
 import vectors { Vec3, vec3 }
 import ./angles
+import ./demo/sensors { noise }
+import ./draws { pick }
 import ./mounting { Mounting }
 import ./settings { Settings }
 import ./world { Sample, Truth, add_samples, is_near_angle, sense, track_of, usual }
@@ -59,9 +61,9 @@ test "a sleeper's scratches make a slip once they add up to a minute" {
 fn any_walks_and_rests(seed: u64, rate: Size, twitch: F64) -> Track {
   var rng = random.new(seed), truths = List<Truth>()
   for _ in 0..4 {
-    slip = rng.choice([0.0, 0.0, 60.0, -120.0]) else panic("no choices")
+    slip = pick(edit rng, [0.0, 0.0, 60.0, -120.0])
     truths += walk(10 * rate + rng.below(100 * rate), slip)
-    lying = rng.choice([0.0, 85.0, -85.0, 180.0]) else panic("no choices")
+    lying = pick(edit rng, [0.0, 85.0, -85.0, 180.0])
     for _ in 0..rng.below(60) {
       truths += rest(2 * rate + rng.below(5 * rate), lying)
       truths += List.filled(1 + rng.below(3 * rate), Truth { roll: lying, effort: twitch })
@@ -159,8 +161,7 @@ fn track_of_neck(truths: [Truth], neck_pitch: NeckPitch) -> Track {
 }
 
 fn any_neck_pitch(edit rng: Rng) -> NeckPitch {
-  rng.choice([0.0, 90.0, -90.0, 180.0 * rng.float() - 90.0, 90.0 * rng.float()])
-    else panic("no choices")
+  pick(edit rng, [0.0, 90.0, -90.0, 180.0 * rng.float() - 90.0, 90.0 * rng.float()])
 }
 
 test "a turn about any neck is found with its angle, however the head is held" (seed: u64) {
@@ -188,7 +189,7 @@ test "an animal that grazes with its collar 80° down hasn't slipped it" {
 
   // For 20 minutes, it sways by about 8° each way.
   add_samples(edit track, List.filled_by(12_000, _ => {
-    sway = vec3(rng.normal(), rng.normal(), rng.normal()) * 8.0.to_radians()
+    sway = noise(edit rng) * 8.0.to_radians()
     Sample { ..grazing, gravity: grazing.gravity + sway }
   }))
 
@@ -298,9 +299,9 @@ fn plain_slips(track: Track, settings: SlipSettings) -> List<Slip> {
 fn any_bouts(seed: u64, count: Size) -> Track {
   var rng = random.new(seed), truths = List<Truth>()
   for _ in 0..count {
-    roll = rng.choice([0.0, 0.0, 29.99, 30.0, -30.001, 70.0, 180.0]) else panic("no choices")
-    sway = rng.choice([0.0, 0.0, 5.0, 40.0]) else panic("no choices")
-    moving = rng.choice([0.0, 0.003, 0.5, 1.0, 1.0]) else panic("no choices")
+    roll = pick(edit rng, [0.0, 0.0, 29.99, 30.0, -30.001, 70.0, 180.0])
+    sway = pick(edit rng, [0.0, 0.0, 5.0, 40.0])
+    moving = pick(edit rng, [0.0, 0.003, 0.5, 1.0, 1.0])
     for _ in 0..rng.below(2500) {
       truths.push(Truth {
         pitch: if rng.chance(0.01) { 90.0 } else { 0.0 },

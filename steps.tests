@@ -1,4 +1,5 @@
 import random { Rng }
+import ./draws { pick }
 import ./stepwise
 
 fn walked(steps: Steps, start: Vec2<F64>, drift: Drift = no_drift) -> List<(i32, i32)> {
@@ -67,7 +68,7 @@ fn any_vector(edit rng: Rng) -> Vec2<F64> { vec2(any_amount(edit rng), any_amoun
 test "totals and positions are exactly those of going a sample at a time" (seed: u64) {
   var rng = random.new(seed), heading = List<F32>(), speed = List<F32>()
   for _ in 0..rng.below(5) {
-    moving = rng.choice([0.0, 0.0, 0.002, 0.9]) else panic("no choices")
+    moving = pick(edit rng, [0.0, 0.0, 0.002, 0.9])
     for _ in 0..rng.below(1500) {
       heading.push(if rng.chance(0.1) { F32.nan() } else { F32(90 * rng.below(4) + rng.below(2)) })
       still = if rng.chance(0.1) { F32.nan() } else { 0.0 }

@@ -2,7 +2,8 @@ import random { Rng }
 import sim
 import tasks
 import ./collar { Fix, MapSettings, Path, Track }
-import ./world { Truth, track_of }
+import ./draws { pick }
+import ./world { Truth, fix_at, track_of }
 
 const northward = Truth { heading: 0.0 }
 const eastward = Truth { heading: 90.0 }
@@ -76,8 +77,6 @@ test "a straight walk that's pinned to a second fix keeps its two ends" {
   expect points_of(path, 5.0) == [(0, 0, 0), (1000, 300, 1000)]
 }
 
-fn fix_at(sample: Int, east: i32, north: i32) -> Fix { Fix { sample, east, north } }
-
 test "a fix is kept, although the tolerance would allow a line past it" {
   fixes = [origin, fix_at(500, 40, 500), fix_at(1000, 0, 1000)]
   path = collar.sketch_path(walk([(1001, northward)]), fixes)
@@ -129,8 +128,6 @@ fn any_column(edit rng: Rng, size: Size) -> List<i32> {
     i32((place + jitter * rng.normal()).to_int_clamped(i32.min_value(), i32.max_value()))
   })
 }
-
-fn pick(edit rng: Rng, choices: [F64]) -> F64 { rng.choice(choices) else panic("no choices") }
 
 const tolerances = [0.0, 1e-300, 0.5, 1.0, 5.0, 300.0, 4e9, 1e200, F64.max_value()]
 

@@ -1,9 +1,8 @@
 import random { Rng }
 import vectors { vec3 }
+import ./demo/sensors { noise }
 
 const pose = vec3(0.6, 0.0, -0.8)
-
-fn noise(edit rng: Rng) -> Vec3<F64> { vec3(rng.normal(), rng.normal(), rng.normal()) }
 
 fn tumble(edit rng: Rng) -> List<Vec3<F64>> {
   List.filled_by(10 * block_size, _ => noise(edit rng).normalize_or_zero())

@@ -4,6 +4,7 @@ import vectors { Vec3, vec3 }
 import extra/space { Mat3 }
 import ./calibration { Calibration }
 import ./columns { Columns }
+import ./fixes { Fix }
 import ./mounting { Mounting }
 import ./readings { Readings }
 import ./settings { Settings, Site }
@@ -75,6 +76,8 @@ pub fn track_of(truths: [Truth], settings: Settings = usual) -> Track {
   add_samples(edit track, truths.map(truth => sense(truth, settings)))
   track
 }
+
+pub fn fix_at(sample: Int, east: i32, north: i32) -> Fix { Fix { sample, east, north } }
 
 // Whether there's an angle, and it's within the promised tolerance around the circle.
 pub fn is_near_angle(found: F32?, expected: F64) -> Bool {
