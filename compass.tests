@@ -1,56 +1,14 @@
 import math { pi }
 import random { Rng }
 import vectors { vec3 }
-import extra/space { Mat3, Quat }
 import ./columns { Columns }
 import ./demo/sensors { noise }
 import ./draws { pick }
 import ./probes
-
-const hard_iron = vec3(310.0, -120.0, 75.0)
-
-const soft_iron = Mat3 {
-  x: vec3(55.0, 4.0, -2.0),
-  y: vec3(4.0, 43.0, 3.0),
-  z: vec3(-2.0, 3.0, 49.0),
-}
-
-fn anywhere(edit rng: Rng, count: Size) -> List<Vec3<F64>> {
-  List.filled_by(count, _ => noise(edit rng).normalize_or_zero())
-}
-
-// A full turn about `axis`, with the field at some angle from it.
-fn circle(axis: Vec3<F64>, degrees: F64) -> List<Vec3<F64>> {
-  across = axis.unit_perpendicular() else panic("no axis")
-  (sin, cos) = (degrees.to_radians().sin(), degrees.to_radians().cos())
-  List.filled_by(120, i => {
-    angle = (3.0 * F64(i)).to_radians()
-    axis * cos + (across * angle.cos() + axis.cross(across) * angle.sin()) * sin
-  })
-}
-
-fn any_axes(edit rng: Rng) -> Mat3<F64> {
-  Mat3.from_quat(Quat.from_rotation_vector(noise(edit rng)))
-}
-
-fn sensed(direction: Vec3<F64>) -> Vec3<F64> { hard_iron + soft_iron.apply(direction) }
-
-fn noisy_readings(edit rng: Rng, directions: [Vec3<F64>], noise_level: F64) -> List<Vec3<F64>> {
-  directions.map(d => sensed(d + noise(edit rng) * noise_level))
-}
-
-fn calibration_of(readings: [Vec3<F64>], limits: FitLimits = FitLimits {}) -> Calibration {
-  calibrate(Columns.of(readings).axes(), limits)
-}
-
-fn calibrate_from(edit rng: Rng, directions: [Vec3<F64>], noise_level: F64) -> Calibration {
-  calibration_of(noisy_readings(edit rng, directions, noise_level))
-}
-
-fn worst_error(edit rng: Rng, calibration: Calibration) -> F64 {
-  errors = anywhere(edit rng, 100).map(d => (calibration.correct(sensed(d)) - d).length())
-  errors.max() else panic("no errors")
-}
+import ./tumbles { any_axes, any_cover, any_limits, any_noise, any_part, any_spikes, any_stay }
+import ./tumbles { any_wait, anywhere, band, calibrate_from, calibration_of, circle, even_tumble }
+import ./tumbles { junk, level_field, level_turns, noisy_band, noisy_readings, sensed, spikes_of }
+import ./tumbles { then_an_hour, with_noise, with_wait, worst_error, worst_turn }
 
 test "a calibration undoes hard and soft iron" (seed: u32) {
   var rng = random.new(seed)
@@ -76,24 +34,6 @@ test "an hour on the bench doesn't spoil a minute's tumble" {
   expect worst_error(edit rng, calibration) < 0.01
 }
 
-// A tumble, or full turns about three axes.
-fn any_cover(edit rng: Rng) -> List<Vec3<F64>> {
-  if rng.chance(0.5) { return anywhere(edit rng, 400 + rng.below(1000)) }
-  axes = any_axes(edit rng)
-  circle(axes.x, 90.0) + circle(axes.y, 90.0) + circle(axes.z, 90.0)
-}
-
-// The collar lies in one pose, or in two, or goes around and around.
-fn any_wait(edit rng: Rng, count: Size) -> List<Vec3<F64>> {
-  poses = match rng.below(3) {
-    0 => anywhere(edit rng, 1)
-    1 => anywhere(edit rng, 2)
-    else => circle(any_axes(edit rng).x, 5.0 + 85.0 * rng.float())
-  }
-
-  List.filled_by(count, i => poses[i % poses.size])
-}
-
 test "however long the collar stays in a few poses, the error is within the noise" (seed: u32) {
   var rng = random.new(seed)
   noise_level = 0.002 + 0.013 * rng.float()
@@ -114,17 +54,6 @@ test "one or two turns are refused" (seed: u32) {
   }
 
   expect calibrate_from(edit rng, directions, each(0.0, 0.01)) fails :too_few_directions
-}
-
-// Readings in any direction, whose strengths are up to `spread` from the field's.
-fn junk(edit rng: Rng, count: Size, spread: F64) -> List<Vec3<F64>> {
-  anywhere(edit rng, count).map(d => d * (1.0 + spread * (2.0 * rng.float() - 1.0)))
-}
-
-// A level collar that's turned around and around, where the dip is 65°.
-fn level_turns(count: Size) -> List<Vec3<F64>> {
-  turn = circle(vec3(0.0, 0.0, -1.0), 25.0)
-  List.filled_by(count, i => turn[i % turn.size])
 }
 
 test "junk doesn't make up for the directions that a level turn misses" {
@@ -186,20 +115,6 @@ test "one spike that's too small to get a tumble refused doesn't bend its fit" {
   expect worst_error(edit rng, calibration) < 0.001
 }
 
-// The most degrees by which two calibrations' level headings differ, where the dip is 65°.
-fn worst_turn(one: Calibration, other: Calibration) -> F64 {
-  turns = level_turns(120).map(d => {
-    (a, b) = (one.correct(sensed(d)), other.correct(sensed(d)))
-    (a.x * b.y - a.y * b.x).atan2(a.x * b.x + a.y * b.y).to_degrees().abs()
-  })
-
-  turns.max() else panic("no turns")
-}
-
-fn spikes_of(edit rng: Rng, count: Size, strength: F64) -> List<Vec3<F64>> {
-  anywhere(edit rng, count).map(d => sensed(d * strength))
-}
-
 test "a few spikes don't cost a calibration, however large they are" {
   var rng = random.new(1)
   tumble = noisy_readings(edit rng, anywhere(edit rng, 7500), 0.006)
@@ -234,24 +149,6 @@ test "spikes don't fill a hole, however much scatter is allowed" {
   readings = noisy_readings(edit rng, rest + [up * 1.6], 0.0)
   limits = FitLimits { max_scatter: each(0.03, 0.5) }
   expect calibration_of(readings, limits) fails :too_few_directions
-}
-
-// Scattered or in one burst, and weak, a few times too strong, or of any size that an F32 holds.
-fn any_spikes(edit rng: Rng, count: Size) -> List<Vec3<F64>> {
-  kind = rng.below(5)
-  usual = 1.6 * 10.0.pow(4.0 * rng.float().powi(3))
-  scattered = anywhere(edit rng, count).map(d => {
-    strength = match kind {
-      0 => 0.4 * rng.float()
-      1 => 1.6 + 3.0 * rng.float()
-      2 => 1.6 * 10.0.pow(35.0 * rng.float())
-      else => usual
-    }
-
-    sensed(d * strength)
-  })
-
-  if rng.chance(0.7) { scattered } else { scattered.map(_ => scattered[0]) }
 }
 
 test "up to 1 spike in 200 changes nothing, unless spikes spoil the coverage" (seed: u32) {
@@ -352,22 +249,6 @@ test "a caller can allow more stretch or scatter" {
   expect calibrate(noisy.axes(), FitLimits { max_scatter: 0.06 }) succeeds
 }
 
-// Directions up to `edge` radians from the equator.
-fn band(edge: F64) -> List<Vec3<F64>> {
-  List.filled_by(3000, n => {
-    (k, latitude) = (F64(n), edge * (F64(n) / 1499.5 - 1.0))
-    vec3(latitude.cos() * k.cos(), latitude.cos() * k.sin(), latitude.sin())
-  })
-}
-
-// The same with about 12% noise.
-fn noisy_band(edge: F64) -> List<Vec3<F64>> {
-  directions = band(edge)
-  List.filled_by(directions.size, k => {
-    directions[k] + (vec3(1.0, 2.0, 3.0) * F64(k * k)).map(angle => 0.17 * angle.sin_full_range())
-  })
-}
-
 test "a very noisy compass is refused, however much scatter is allowed" {
   limits = FitLimits { max_scatter: each(0.1, 0.15, 1.0) }
   wait = List.filled(each(0, 30_000), vec3(1.0, 0.0, 0.0))
@@ -381,35 +262,6 @@ test "so is a collar that never moved" {
   expect calibration_of(still, FitLimits { max_scatter: each(0.4, 1.0) }) fails :poor_fit
 }
 
-// The noise on each axis, which is the same on all three or mostly on one or two. It scatters a
-// tumble by about `level`.
-fn any_noise(edit rng: Rng, level: F64) -> Vec3<F64> {
-  shape = vec3(1.0, pick(edit rng, [1.0, 1.0, 3.0]), pick(edit rng, [1.0, 3.0, 3.0, 10.0]))
-  shape * (level * 3.0.sqrt() / shape.length())
-}
-
-fn with_noise(edit rng: Rng, directions: [Vec3<F64>], levels: Vec3<F64>) -> List<Vec3<F64>> {
-  directions.map(d => d + noise(edit rng).times(levels))
-}
-
-// Directions that all stay at least 55° from `hole`: a band, a cap, a ring or just one.
-fn any_part(edit rng: Rng, hole: Vec3<F64>) -> List<Vec3<F64>> {
-  (all, edge) = (anywhere(edit rng, 4000), (55.0 + 25.0 * rng.float()).to_radians().cos())
-  match rng.below(5) {
-    0 | 1 => all.filter(d => d.dot(hole).abs() < edge)
-    2 => all.filter(d => d.dot(hole) < edge)
-    3 => circle(hole, 55.0 + 120.0 * rng.float())
-    else => List.filled(3000, -hole)
-  }
-}
-
-fn any_limits(edit rng: Rng) -> FitLimits {
-  FitLimits {
-    max_scatter: pick(edit rng, [0.03, 0.1, 0.15, 0.4, 1.0, F64.infinity()]),
-    max_stretch: pick(edit rng, [2.0, 1000.0, F64.infinity()]),
-  }
-}
-
 test "no limits and no noise make up for missing directions" (seed: u32) {
   var rng = random.new(seed)
   hole = any_axes(edit rng).x
@@ -417,24 +269,6 @@ test "no limits and no noise make up for missing directions" (seed: u32) {
   readings = with_noise(edit rng, directions, any_noise(edit rng, 0.3 * rng.float().powi(2)))
   expect calibration_of(readings.map(sensed), any_limits(edit rng)) fails :too_few_directions
     | :poor_fit
-}
-
-const even_tumble: List<Vec3<F64>> = List.filled_by(1500, k => {
-  z = 1.0 - F64(2 * k + 1) / 1500.0
-  (radius, angle) = ((1.0 - z * z).sqrt(), 2.4 * F64(k))
-  vec3(radius * angle.cos(), radius * angle.sin(), z)
-})
-
-// The field of a level collar that faces `heading`.
-fn level_field(dip: F64, heading: F64 = 0.0) -> Vec3<F64> {
-  (down, turn) = (dip.to_radians(), heading.to_radians())
-  vec3(down.cos() * turn.cos(), down.cos() * turn.sin(), -down.sin())
-}
-
-// A tumble and then an hour on the bench, with z three times as noisy as x and y.
-fn then_an_hour(tumble: [Vec3<F64>], dip: F64, seed: u64) -> List<Vec3<F64>> {
-  var rng = random.new(seed)
-  with_noise(edit rng, tumble + List.filled(90_000, level_field(dip)), vec3(0.01, 0.01, 0.03))
 }
 
 test "an hour on the bench doesn't cost a tumble, although one axis is noisier" {
@@ -460,16 +294,6 @@ test "a tumble between two waits is calibrated despite a spike, unless it has a 
   scales = vec3(found.matrix.x.x, found.matrix.y.y, found.matrix.z.z)
   expect (scales.times(vec3(54.0, 45.0, 49.0)) - vec3(1.0, 1.0, 1.0)).max_abs_component() <= 0.0001
   expect calibration_of(readings.filter(reading => reading.z <= 94.5)) fails :too_few_directions
-}
-
-// Puts a wait before the readings, after them or among them.
-fn with_wait(edit rng: Rng, readings: [Vec3<F64>], wait: [Vec3<F64>]) -> List<Vec3<F64>> {
-  at = pick(edit rng, [0, readings.size, rng.below(readings.size)])
-  readings[..at] + wait + readings[at..]
-}
-
-fn any_stay(edit rng: Rng, poses: [Vec3<F64>]) -> List<Vec3<F64>> {
-  List.filled(100 + rng.below(30_000), pick(edit rng, poses))
 }
 
 test "no wait costs a tumble while the scatter is within the limit" (seed: u32) {
