@@ -5,10 +5,11 @@ import ./columns { Columns }
 import ./demo/sensors { noise }
 import ./draws { pick }
 import ./probes
-import ./tumbles { any_axes, any_cover, any_limits, any_noise, any_part, any_spikes, any_stay }
+import ./tumbles { any_axes, any_cover, any_limits, any_noise, any_part, any_spikes, any_crowd }
 import ./tumbles { any_wait, anywhere, band, calibrate_from, calibration_of, circle, even_tumble }
 import ./tumbles { junk, level_field, level_turns, noisy_band, noisy_readings, sensed, spikes_of }
 import ./tumbles { then_an_hour, with_noise, with_wait, worst_error, worst_turn }
+import ./tumbles { Shape, cycled, too_few }
 
 test "a calibration undoes hard and soft iron" (seed: u32) {
   var rng = random.new(seed)
@@ -37,7 +38,7 @@ test "an hour on the bench doesn't spoil a minute's tumble" {
 test "however long the collar stays in a few poses, the error is within the noise" (seed: u32) {
   var rng = random.new(seed)
   noise_level = 0.002 + 0.013 * rng.float()
-  directions = any_cover(edit rng) + any_wait(edit rng, rng.below(60_000))
+  directions = any_cover(edit rng) + any_crowd(edit rng, 60_000)
   calibration = calibrate_from(edit rng, directions, noise_level)
   expect worst_error(edit rng, calibration) < 1.5 * noise_level
 }
@@ -81,13 +82,7 @@ test "junk doesn't fill a hole" (seed: u32) {
 
 test "readings that are twice as far off as the limit on scatter never cover a gap" (seed: u32) {
   var rng = random.new(seed)
-  axes = any_axes(edit rng)
-  good = match each(0..3) {
-    0 => circle(axes.x, 10.0 + 80.0 * rng.float())
-    1 => circle(axes.x, 90.0) + circle(axes.y, 90.0)
-    else => anywhere(edit rng, 2000).filter(d => d.dot(axes.x) < 0.5)
-  }
-
+  good = too_few(edit rng, each(Shape.all))
   spread = each(0.02, 0.1)
   bad = anywhere(edit rng, 100 + rng.below(100)).map(d => {
     miss = 0.06 + spread * rng.float()
@@ -95,7 +90,7 @@ test "readings that are twice as far off as the limit on scatter never cover a g
   })
 
   // Circles leave the fit free to follow the junk, and if it goes too far the reason is :poor_fit.
-  directions = List.filled_by(5000, i => good[i % good.size]) + bad
+  directions = cycled(good, 5000) + bad
   expect calibrate_from(edit rng, directions, 0.002) fails :too_few_directions | :poor_fit
 }
 
@@ -153,7 +148,7 @@ test "spikes don't fill a hole, however much scatter is allowed" {
 
 test "up to 1 spike in 200 changes nothing, unless spikes spoil the coverage" (seed: u32) {
   var rng = random.new(seed)
-  poses = any_cover(edit rng) + any_wait(edit rng, rng.below(each(1, 20_000)))
+  poses = any_cover(edit rng) + any_crowd(edit rng, each(0, 20_000))
   good = noisy_readings(edit rng, poses, 0.002 + 0.01 * rng.float())
   most = good.size / 199
   all = good + any_spikes(edit rng, if rng.chance(0.5) { most } else { 1 + rng.below(most) })
@@ -169,14 +164,8 @@ test "up to 1 spike in 200 changes nothing, unless spikes spoil the coverage" (s
 
 test "spikes never make up for missing directions" (seed: u32) {
   var rng = random.new(seed)
-  axes = any_axes(edit rng)
-  turns = match each(0..3) {
-    0 => circle(axes.x, 10.0 + 80.0 * rng.float())
-    1 => circle(axes.x, 90.0) + circle(axes.y, 90.0)
-    else => anywhere(edit rng, 2000).filter(d => d.dot(axes.x) < 0.5)
-  }
-
-  good = noisy_readings(edit rng, List.filled_by(20_000, i => turns[i % turns.size]), 0.006)
+  turns = too_few(edit rng, each(Shape.all))
+  good = noisy_readings(edit rng, cycled(turns, 20_000), 0.006)
   expect calibration_of(good + any_spikes(edit rng, 1 + rng.below(100))) fails :too_few_directions
     | :poor_fit
 }
@@ -307,7 +296,7 @@ test "no wait costs a tumble while the scatter is within the limit" (seed: u32) 
 
   var directions = any_cover(edit rng)
   for _ in 0..1 + rng.below(2) {
-    directions = with_wait(edit rng, directions, any_stay(edit rng, even_tumble))
+    directions = with_wait(edit rng, directions, any_wait(edit rng, even_tumble))
   }
 
   fields = with_noise(edit rng, directions, levels).map(d => d.map(c => (c / step).round() * step))
@@ -346,7 +335,7 @@ test "what points every way is a poor fit if it's stretched or noisy, wait or no
 
   levels = any_noise(edit rng, level)
   tumble = with_noise(edit rng, cover, levels)
-  wait = with_noise(edit rng, any_stay(edit rng, even_tumble), levels)
+  wait = with_noise(edit rng, any_wait(edit rng, even_tumble), levels)
   readings = each(tumble, with_wait(edit rng, tumble, wait))
   stretched = readings.map(d => d + axes.x * (d.dot(axes.x) * (stretch - 1.0)))
   expect calibration_of(stretched) fails :poor_fit
@@ -354,14 +343,8 @@ test "what points every way is a poor fit if it's stretched or noisy, wait or no
 
 test "what doesn't point every way has too few directions, even after a wait" (seed: u32) {
   var rng = random.new(seed)
-  axes = any_axes(edit rng)
-  directions = match rng.below(3) {
-    0 => circle(axes.x, 20.0 + 70.0 * rng.float())
-    1 => circle(axes.x, 90.0) + circle(axes.y, 90.0)
-    else => anywhere(edit rng, 2000).filter(d => d.dot(axes.x) < 0.5)
-  }
-
-  all = with_wait(edit rng, directions, any_stay(edit rng, directions))
+  directions = too_few(edit rng, pick(edit rng, Shape.all), narrowest: 20.0)
+  all = with_wait(edit rng, directions, any_wait(edit rng, directions))
   readings = with_noise(edit rng, all, any_noise(edit rng, 0.01 * rng.float()))
   expect calibration_of(readings.map(sensed)) fails :too_few_directions
 }
@@ -378,7 +361,7 @@ test "no noise within the limit hides a hole that's over 42°, wait or no wait" 
   level = 0.065 + 0.045 * rng.float()
   levels = vec3(1.0, pick(edit rng, [1.0, 1.0, 0.5]), pick(edit rng, [0.05, 0.3, 1.0])) * level
   tumble = with_noise(edit rng, directions, levels)
-  wait = with_noise(edit rng, any_stay(edit rng, directions), levels * pick(edit rng, [0.0, 1.0]))
+  wait = with_noise(edit rng, any_wait(edit rng, directions), levels * pick(edit rng, [0.0, 1.0]))
   if tumble.all(reading => reading.normalize_or_zero().z < 43.0.to_radians().cos()) {
     readings = if rng.chance(0.5) { tumble } else { with_wait(edit rng, tumble, wait) }
     expect calibration_of(readings.map(sensed), any_limits(edit rng)) fails :too_few_directions

@@ -42,10 +42,14 @@ pub fn any_cover(edit rng: Rng) -> List<Vec3<F64>> {
   circle(axes.x, 90.0) + circle(axes.y, 90.0) + circle(axes.z, 90.0)
 }
 
+// Goes through the poses in turn, over and over.
+pub fn cycled(poses: [Vec3<F64>], count: Size) -> List<Vec3<F64>> {
+  List.filled_by(count, i => poses[i % poses.size])
+}
+
 // A level collar that's turned around and around, where the dip is 65°.
 pub fn level_turns(count: Size) -> List<Vec3<F64>> {
-  turn = circle(vec3(0.0, 0.0, -1.0), 25.0)
-  List.filled_by(count, i => turn[i % turn.size])
+  cycled(circle(vec3(0.0, 0.0, -1.0), 25.0), count)
 }
 
 // The field of a level collar that faces `heading`.
@@ -70,6 +74,18 @@ pub fn noisy_band(edge: F64) -> List<Vec3<F64>> {
   })
 }
 
+pub type Shape = one_circle | two_circles | cap
+
+// Too few directions, in any orientation. One circle has a radius from `narrowest` up to 90°.
+pub fn too_few(edit rng: Rng, shape: Shape, narrowest: F64 = 10.0) -> List<Vec3<F64>> {
+  axes = any_axes(edit rng)
+  match shape {
+    :one_circle => circle(axes.x, narrowest + (90.0 - narrowest) * rng.float())
+    :two_circles => circle(axes.x, 90.0) + circle(axes.y, 90.0)
+    :cap => anywhere(edit rng, 2000).filter(d => d.dot(axes.x) < 0.5)
+  }
+}
+
 // Directions that all stay at least 55° from `hole`: a band, a cap, a ring or just one.
 pub fn any_part(edit rng: Rng, hole: Vec3<F64>) -> List<Vec3<F64>> {
   (all, edge) = (anywhere(edit rng, 4000), (55.0 + 25.0 * rng.float()).to_radians().cos())
@@ -81,21 +97,26 @@ pub fn any_part(edit rng: Rng, hole: Vec3<F64>) -> List<Vec3<F64>> {
   }
 }
 
-// ## Waits
+// ## Waits and other crowds
 
-// The collar lies in one pose, or in two, or goes around and around.
-pub fn any_wait(edit rng: Rng, count: Size) -> List<Vec3<F64>> {
-  poses = match rng.below(3) {
-    0 => anywhere(edit rng, 1)
-    1 => anywhere(edit rng, 2)
-    else => circle(any_axes(edit rng).x, 5.0 + 85.0 * rng.float())
-  }
-
-  List.filled_by(count, i => poses[i % poses.size])
+// The collar lies still in one of these poses.
+pub fn any_wait(
+  edit rng: Rng,
+  poses: [Vec3<F64>],
+  shortest: Size = 100,
+  longest: Size = 30_100,
+) -> List<Vec3<F64>> {
+  List.filled(rng.between(shortest, longest), pick(edit rng, poses))
 }
 
-pub fn any_stay(edit rng: Rng, poses: [Vec3<F64>]) -> List<Vec3<F64>> {
-  List.filled(100 + rng.below(30_000), pick(edit rng, poses))
+// Many readings in few directions. Only the first kind is a wait. In the others the collar flips
+// between two poses or goes around and around, so the fit has to cope without finding a wait.
+pub fn any_crowd(edit rng: Rng, longest: Size) -> List<Vec3<F64>> {
+  match rng.below(3) {
+    0 => any_wait(edit rng, anywhere(edit rng, 1), 0, longest)
+    1 => cycled(anywhere(edit rng, 2), rng.between(0, longest))
+    else => cycled(circle(any_axes(edit rng).x, 5.0 + 85.0 * rng.float()), rng.between(0, longest))
+  }
 }
 
 // Puts a wait before the readings, after them or among them.
