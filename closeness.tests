@@ -21,6 +21,8 @@ test "a caller can allow more stretch or scatter" {
 }
 
 test "junk that takes the scatter over its limit gets a calibration refused" {
+  // Ten junk readings in 2,000 seldom scatter by over 3%. A long search found that with this seed
+  // they just do, so the numbers have to be drawn in this order.
   var rng = random.new(1_694_614_539)
   directions = anywhere(edit rng, 2000) + junk(edit rng, 10, 0.5)
   columns = Columns.of(directions.map(d => sensed(d + noise(edit rng) * 0.005)))
@@ -52,7 +54,7 @@ test "a very noisy compass is refused, however much scatter is allowed" {
   expect calibration_of(noisy_band(pi / 2.0) + wait, limits) fails :poor_fit
 }
 
-test "so is a collar that never moved" {
+test "a collar that never moved is a poor fit, however much scatter is allowed" {
   var rng = random.new(1)
   still = List.filled_by(3000, _ => vec3(0.5, 0.0, -0.866) + noise(edit rng) * 0.006)
   expect calibration_of(still, FitLimits { max_scatter: each(0.4, 1.0) }) fails :poor_fit

@@ -103,7 +103,7 @@ test "corrections work in turn, whether a batch comes before them or after" (see
   check_against_truth(truths, List.filled_by(rng.below(5), _ => any_correction(edit rng)))
 }
 
-test "that holds for a track that's shared among cores" {
+test "corrections work in turn on a track that's shared among cores" {
   var rng = random.new(1)
   truths = List.filled_by(min_shared_samples + each(0, 1), _ => any_truth(edit rng))
   check_against_truth(truths, [any_correction(edit rng), any_correction(edit rng)])

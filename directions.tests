@@ -46,7 +46,7 @@ test "junk doesn't make up for the directions that a level turn misses" {
   expect calibrate_from(edit rng, directions, 0.005) fails :too_few_directions
 }
 
-test "nor does junk that's all within 10% of the field's strength" {
+test "junk within 10% of the field's strength doesn't make up for what a level turn misses" {
   var rng = random.new(each(0..4))
   directions = level_turns(20_000) + junk(edit rng, each(60, 180, 600), 0.1)
   expect calibrate_from(edit rng, directions, 0.005) fails :too_few_directions
@@ -94,7 +94,7 @@ test "spikes never make up for missing directions" (seed: u32) {
 
 // ## Waits and noise
 
-test "nor does it fill a hole" {
+test "an hour on the bench with one noisy axis doesn't fill a hole" {
   readings = then_an_hour(even_tumble.filter(d => d.z <= 0.5), each(45.0, 60.0), u64(each(1, 2)))
   expect calibration_of(readings) fails :too_few_directions
 }

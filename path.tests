@@ -315,7 +315,7 @@ test "the path is exactly that of walking each leg in turn" (seed: u64) {
   compare_with_stepwise(track, given)
 }
 
-test "that holds when the legs are shared among cores" {
+test "a path that's shared among cores is exactly that of going a sample at a time" {
   (track, _) = any_outing(1, min_size: min_share + 1)
   last = track.size() - 1
   cuts: List<List<Int>> = [[0], [last], [0, last], [9, 10, 5000, 20_000, 32_000], [1, 2, 3, 4]]

@@ -84,12 +84,12 @@ test "the vector loop matches the plain version" (seed: u64, count: u8) {
   _ = compare(List.filled_by(count, _ => any_sample(edit rng, settings)), settings)
 }
 
-test "they match on a long recording, with thousands of headings" {
+test "postures match the plain version on a long recording, with thousands of headings" {
   var rng = random.new(1)
   expect compare(List.filled_by(20_001, _ => any_sample(edit rng, usual)), usual) > 3000
 }
 
-test "they match when a sensor returns any number at all" (value: F32) {
+test "postures match the plain version when a sensor returns any number at all" (value: F32) {
   var samples = List.filled(9, sense(Truth { heading: 30.0, pitch: 10.0 }))
   odd = F64(each(value, 0.0, F32.nan(), F32.infinity(), F32.min_value(), F32.smallest_normal()))
   (samples[0].gravity.x, samples[1].gravity.y, samples[2].gravity.z) = (odd, odd, odd)
@@ -98,7 +98,7 @@ test "they match when a sensor returns any number at all" (value: F32) {
   _ = compare(samples, usual)
 }
 
-test "they match for a compass whose counts are centered far from zero" {
+test "postures match the plain version for a compass that's centered far from zero" {
   var rng = random.new(1), settings = usual
   settings.calibration.offset = vec3(32_768.3, 32_700.7, 32_801.1)
   settings.site.dip = each(60.0, 80.0)  // A steep field magnifies any error in the offset.

@@ -341,7 +341,7 @@ test "the slips are exactly the plain version's" (seed: u64) {
   compare_with_plain(any_bouts(seed, 4))
 }
 
-test "that holds when the search is shared among cores" {
+test "a search that's shared among cores finds exactly the plain version's slips" {
   track = any_bouts(1, 60)
   expect track.size() > 60_000 and find_slips(track).size > 5
   compare_with_plain(track)

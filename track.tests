@@ -58,7 +58,7 @@ test "speed follows effort, from rest to the top speed" {
   expect List.filled_by(track.size(), i => track.at(i).speed) == speeds
 }
 
-test "it doesn't matter where batches are cut" (sizes: List<u8>) {
+test "a track is the same wherever its batches are cut" (sizes: List<u8>) {
   var cut = Track.new(usual), all = List<Truth>()
   for size in sizes.first_items(6) {
     batch = List.filled_by(size, i => Truth { heading: F64(i), roll: F64(all.size + i) })
