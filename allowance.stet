@@ -36,17 +36,17 @@ pub fn Reach.odometer(self, samples: [Int]) -> List<i128> {
   claim result.size == samples.size
   claim every i in 0..samples.size { result[i] == rules.allowed(@speed[..samples[i]], self) }
 
-  legs = parallel.filled_by(samples.size, i => {
+  increases = parallel.filled_by(samples.size, i => {
     @total(@speed[(if i == 0 { 0 } else { samples[i - 1] })..samples[i]])
   })
 
   var readings = List<i128>(), ticks: i128 = 0
-  for i, leg in legs {
+  for i, increase in increases {
     invariant readings.size == i
     invariant ticks == rules.allowed(@speed[..if i == 0 { 0 } else { samples[i - 1] }], self)
     invariant every j in 0..i { readings[j] == rules.allowed(@speed[..samples[j]], self) }
 
-    ticks += leg
+    ticks += increase
     readings.push(ticks)
   }
 

@@ -32,8 +32,8 @@ pub inline fn sin_cos(degrees: F32) -> (F32, F32) {
   (sign * rest * polynomial(square, sin_terms), sign * polynomial(square, cos_terms))
 }
 
-// Turns an angle from -360 to 360 into a compass bearing, which is at least 0 and under 360.
-pub inline fn bearing(degrees: F32) -> F32 {
+// Turns an angle from -360 to 360 into the same one from 0 to under 360.
+pub inline fn wrap_to_360(degrees: F32) -> F32 {
   claim if degrees >= -360.0 { 0.0 <= result < 360.0 }
 
   positive = if degrees < 0.0 { degrees + 360.0 } else { degrees }

@@ -20,5 +20,5 @@ test "sin_cos matches the library's for a turn each way" {
   }
 }
 
-expect bearing(90.0) == 90.0 and bearing(-90.0) == 270.0
-expect bearing(-360.0) == 0.0 and bearing(360.0) == 0.0 and bearing(-0.00001) == 0.0
+expect wrap_to_360(90.0) == 90.0 and wrap_to_360(-90.0) == 270.0
+expect wrap_to_360(-360.0) == 0.0 and wrap_to_360(360.0) == 0.0 and wrap_to_360(-0.00001) == 0.0

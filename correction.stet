@@ -59,7 +59,7 @@ simd fn Correction.apply_to_part(self, top_speed: F64, edit heading: [F32], edit
 
 pub inline fn Correction.turned(self, heading: F32) -> F32 {
   sum = heading + F32(@turn)
-  angles.bearing(if sum >= 360.0 { sum - 360.0 } else { sum })
+  angles.wrap_to_360(if sum >= 360.0 { sum - 360.0 } else { sum })
 }
 
 // The least and the greatest speeds that an F32 can hold for a moving animal. One that was rounded

@@ -55,7 +55,7 @@ fn cells_on(fitted: Ellipsoid, readings: [Vec3<F64>], max_scatter: F64) -> Int {
 fn fit_evenly(readings: [Vec3<F64>], max_scatter: F64) -> Ellipsoid? {
   // Left to the cells, a wait would fill its neighbors with the lopsided fringe of its noise.
   brief = waits.shortened(readings, max_per_cell)
-  chosen = thinned(brief, try rough_center(brief))
+  chosen = evened_out(brief, try rough_center(brief))
   var fitted = try ellipsoid.fit(chosen)
   for _ in 0..refits {
     fitted =
@@ -90,7 +90,7 @@ fn rough_center(readings: [Vec3<F64>]) -> Vec3<F64>? {
 const max_per_cell = 128
 
 // Keeps up to `max_per_cell` readings in each cell around the center, spread over their time there.
-fn thinned(readings: [Vec3<F64>], center: Vec3<F64>) -> List<Vec3<F64>> {
+fn evened_out(readings: [Vec3<F64>], center: Vec3<F64>) -> List<Vec3<F64>> {
   var cells = List.filled(cell_count, List<Vec3<F64>>())
   for reading in readings { cells[cell_of(reading - center)].push(reading) }
   cells.flat_map(cell => {

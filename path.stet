@@ -83,9 +83,12 @@ pub fn sketch(track: Track, given: [Fix], map: MapSettings = MapSettings {}) -> 
   scale = map.units_per_meter / track.settings.samples_per_second
   var east = List.filled(track.size(), i32(0)), north = List.filled(track.size(), i32(0))
   all_steps = Steps { heading: track.heading, speed: track.speed, scale }
-  legs = Legs { steps: all_steps, stops: screened.accepted }
-  legs.walk_all(0, legs.stops.size + 1, edit east, edit north) catch OffMap(_) { fail :off_map }
-  proof legs_join(legs, east, north)
+  sections = Sections { steps: all_steps, stops: screened.accepted }
+  sections.walk_all(0, sections.stops.size + 1, edit east, edit north) catch OffMap(_) {
+    fail :off_map
+  }
+
+  proof sections_join(sections, east, north)
   Path { east, north, accepted: screened.accepted, rejected: screened.rejected }
 }
 
@@ -114,14 +117,15 @@ pub fn screen(track: Track, given: [Fix], map: MapSettings) -> Screened fails Pa
   screened
 }
 
-// The fixes cut a track into legs. Leg 0 leads to the first fix, and the last leg follows the last.
-data Legs { steps: Steps, stops: [Fix] } where stops.size > 0
+// The fixes cut a track into sections. Section 0 leads to the first fix, the last section follows
+// the last fix, and those in between are the legs.
+data Sections { steps: Steps, stops: [Fix] } where stops.size > 0
 
-// Returns the sample at which a leg begins, which is where the one before it ends.
-fn Legs.start(self, leg: Size) -> Int {
-  claim result == @start_of(leg)
+// Returns the sample at which a section begins, which is where the one before it ends.
+fn Sections.start(self, section: Size) -> Int {
+  claim result == @start_of(section)
 
-  if leg == 0 { 0 } else { @stops.get(leg - 1)?.sample else @steps.heading.size }
+  if section == 0 { 0 } else { @stops.get(section - 1)?.sample else @steps.heading.size }
 }
 
 // Fewer samples than this are walked sooner on one core than they can be shared out.
@@ -130,22 +134,22 @@ const min_share = 1 << 15
 // With more shares, cores would often wait on each other for the same page of fresh memory.
 const max_shares = 96
 
-// Fills in the positions of the legs from..to. No leg depends on another, so they're halved among
-// the cores.
-fn Legs.walk_all(self, from: Size, to: Size, edit east: [i32], edit north: [i32]) {
+// Fills in the positions of the sections from..to. No section depends on another, so they're halved
+// among the cores.
+fn Sections.walk_all(self, from: Size, to: Size, edit east: [i32], edit north: [i32]) {
   require from <= to
   require to <= @stops.size + 1
   claim if succeeds {
-    every leg in from..to { @is_walked_in(leg, @start_of(from), east, north) }
+    every section in from..to { @is_walked_in(section, @start_of(from), east, north) }
   }
 
   decreases to - from
 
   origin = @start(from)
   if to - from < 2 or east.size <= max(min_share, @steps.heading.size / max_shares) {
-    for leg in from..to {
-      (a, b) = (@start(leg) - origin, @start(leg + 1) - origin)
-      @walk(leg, edit east[a..b], edit north[a..b])
+    for section in from..to {
+      (a, b) = (@start(section) - origin, @start(section + 1) - origin)
+      @walk(section, edit east[a..b], edit north[a..b])
     }
 
     return
@@ -165,56 +169,56 @@ fn Legs.walk_all(self, from: Size, to: Size, edit east: [i32], edit north: [i32]
 
 // Before the first fix and after the last, nothing shows how far the steps have drifted, so they're
 // left as they are.
-fn Legs.walk(self, leg: Size, edit east: [i32], edit north: [i32]) {
-  require leg <= @stops.size
-  claim if succeeds { @is_walked(leg, east, north) }
+fn Sections.walk(self, section: Size, edit east: [i32], edit north: [i32]) {
+  require section <= @stops.size
+  claim if succeeds { @is_walked(section, east, north) }
 
-  taken = @steps.between(@start(leg), @start(leg + 1))
-  start = if leg == 0 {
+  taken = @steps.between(@start(section), @start(section + 1))
+  start = if section == 0 {
     position(@stops[0]) - steps.total(taken).offset
   } else {
-    position(@stops[leg - 1])
+    position(@stops[section - 1])
   }
 
-  drift = if 0 < leg < @stops.size {
-    drift_to(position(@stops[leg]) - start, steps.total(taken), east.size)
+  drift = if 0 < section < @stops.size {
+    drift_to(position(@stops[section]) - start, steps.total(taken), east.size)
   } else {
     no_drift
   }
 
   steps.walk(taken, start, drift, edit east, edit north)
 
-  // The leg begins at its fix already, by way of floats. Writing the fix as integers makes that
+  // The section begins at its fix already, by way of floats. Writing the fix as integers makes that
   // certain, and if it hid a fault in the walk, there would now be a jump.
-  if leg > 0 {
-    (east[0], north[0]) = (@stops[leg - 1].east, @stops[leg - 1].north)
+  if section > 0 {
+    (east[0], north[0]) = (@stops[section - 1].east, @stops[section - 1].north)
   }
 
-  if @is_smooth(leg, taken, east, north) { return }
+  if @is_smooth(section, taken, east, north) { return }
   if not (steps.total(taken).distance <= max_exact_step * F64(east.size)) { fail OffMap {} }
   panic("the path jumps")
 }
 
-// If a leg's steps average more map units than this, their rounding alone can make a jump.
+// If a section's steps average more map units than this, their rounding alone can make a jump.
 const max_exact_step = 1000.0
 
-// Whether all of a leg's steps are short, including the last, which has to reach the next fix. The
-// prover can't follow the way that the walk rounds, so this is checked while the leg is in the
-// cache.
-fn Legs.is_smooth(self, leg: Size, taken: Steps, east: [i32], north: [i32]) -> Bool {
+// Whether all of a section's steps are short, including the last, which has to reach the next fix.
+// The prover can't follow the way that the walk rounds, so this is checked while the section is in
+// the cache.
+fn Sections.is_smooth(self, section: Size, taken: Steps, east: [i32], north: [i32]) -> Bool {
   count = F64(east.size)
-  even_pace = if 0 < leg < @stops.size {
-    (position(@stops[leg]) - position(@stops[leg - 1])).length() / count
+  even_pace = if 0 < section < @stops.size {
+    (position(@stops[section]) - position(@stops[section - 1])).length() / count
   } else {
     0.0
   }
 
-  // Rounding two positions can add a unit to a step. Each addition in the leg's sums may also be
-  // out by half a millionth of one, and all of that falls on the last step.
+  // Rounding two positions can add a unit to a step. Each addition in the section's sums may also
+  // be out by half a millionth of one, and all of that falls on the last step.
   slack = even_pace + 1.1 + count / 1e6
   if not steps.are_short(taken, slack, east, north) { return false }
-  if leg == @stops.size or east.is_empty() { return true }
-  (goal, last) = (@stops[leg], east.size - 1)
+  if section == @stops.size or east.is_empty() { return true }
+  (goal, last) = (@stops[section], east.size - 1)
   (eastward, northward) = (F64(goal.east) - F64(east[last]), F64(goal.north) - F64(north[last]))
   steps.is_short(eastward, northward, taken.speed[last], taken.scale, slack)
 }

@@ -298,19 +298,20 @@ fn compare_with_stepwise(track: Track, given: [Fix]) {
   var expected = stepwise.walk(lead_in, start, no_drift) else panic("off the map")
   for at, fix in path.accepted {
     next = path.accepted.get(at + 1)
-    leg = all.between(fix.sample, next?.sample else track.size())
+    section = all.between(fix.sample, next?.sample else track.size())
     drift = match next {
-      some(goal) => drift_to(position(goal) - position(fix), stepwise.total(leg), leg.speed.size)
+      some(goal) =>
+        drift_to(position(goal) - position(fix), stepwise.total(section), section.speed.size)
       none => no_drift
     }
 
-    expected += stepwise.walk(leg, position(fix), drift) else panic("off the map")
+    expected += stepwise.walk(section, position(fix), drift) else panic("off the map")
   }
 
   expect List.filled_by(track.size(), i => (path.east[i], path.north[i])) == expected
 }
 
-test "the path is exactly that of walking each leg in turn" (seed: u64) {
+test "the path is exactly that of walking each section in turn" (seed: u64) {
   (track, given) = any_outing(seed)
   compare_with_stepwise(track, given)
 }
@@ -331,17 +332,17 @@ test "a path is refused whichever core's share leaves the map" {
   expect sketch(track, [fix_at(0, top - 9, 0), fix_at(min_share - 9, top, 0)]) fails :off_map
 }
 
-test "a jump is noticed anywhere in a leg, even on the last step to a fix" {
+test "a jump is noticed anywhere in a section, even on the last step to a fix" {
   (heading, speed) = ([F32(0); 40], [F32(0); 40])
   (size, at, is_eastward) =
     (each(i32(-3), i32(3), i32.min_value()), each(1..=40), each(true, false))
   stops: List<Fix> = [fix_at(40, 0, 0)]
-  legs = Legs { steps: Steps { heading, speed, scale: 1.0 }, stops }
+  sections = Sections { steps: Steps { heading, speed, scale: 1.0 }, stops }
   (still, jumping) =
     (List.filled(40, i32(0)), List.filled_by(40, i => if i < at { size } else { 0 }))
-  expect legs.is_smooth(0, legs.steps, still, still)
+  expect sections.is_smooth(0, sections.steps, still, still)
   (east, north) = if is_eastward { (jumping, still) } else { (still, jumping) }
-  expect not legs.is_smooth(0, legs.steps, east, north)
+  expect not sections.is_smooth(0, sections.steps, east, north)
 }
 
 // Straight lines are the worst case for the sines' errors, and a fix right behind the animal is the

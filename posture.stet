@@ -249,7 +249,7 @@ inline fn Model.heading(self, up: Vec3<F32>, field: Vec3<F32>) -> F32 {
     east.x.is_finite() and north.x.is_finite() and (east.x != 0.0 or north.x != 0.0)
   }
 
-  heading = angles.bearing(angles.atan2(east.x, north.x) + @declination)
+  heading = angles.wrap_to_360(angles.atan2(east.x, north.x) + @declination)
   if @is_plausible(up, field) & is_defined { heading } else { F32.nan() }
 }
 

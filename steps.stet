@@ -131,11 +131,11 @@ pub simd fn walk(
     block = steps.between(at, end)
 
     // The steps that follow these in memory are usually the next to be totalled.
-    next_leg = at + east.size
+    next_section = at + east.size
     if is_rest(block)
         and even_pace(offset.x, at_rest.x) is some(eastward)
         and even_pace(offset.y, at_rest.y) is some(northward) {
-      for row in 0..block_size by row_size { steps.speed.prefetch(next_leg + row) }
+      for row in 0..block_size by row_size { steps.speed.prefetch(next_section + row) }
       store_rounded(
         start.x,
         edit east[at..at + block_size],
@@ -162,8 +162,8 @@ pub simd fn walk(
     for row in 0..end - at by row_size {
       east.prefetch(at + row)
       north.prefetch(at + row)
-      steps.heading.prefetch(next_leg + row)
-      steps.speed.prefetch(next_leg + row)
+      steps.heading.prefetch(next_section + row)
+      steps.speed.prefetch(next_section + row)
       for lane in 0..row_size {
         i = row + lane
         step = vec2(x[i], y[i])

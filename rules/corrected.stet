@@ -1,6 +1,6 @@
 // What a correction does to one sample.
 
-// A missing heading stays missing. A bearing stays one, and is turned to within 0.0001°.
+// A missing heading stays missing. Any other stays in range, and is turned to within 0.0001°.
 pub spec fn is_turned(after: F32, before: F32, turn: F64) -> Bool {
   if before.is_nan() { return after.is_nan() }
   error = F64(after) - F64(before) - turn

@@ -12,18 +12,25 @@ pub spec fn never_jumps(
   scale: F64,
 ) -> Bool {
   count = speed.size
-  east.size == count and north.size == count and every leg in 0..=accepted.size {
-    (from, to) = (leg_start(leg, accepted, count), leg_start(leg + 1, accepted, count))
-    allowed = slack(leg, accepted, count)
+  east.size == count and north.size == count and every section in 0..=accepted.size {
+    (from, to) =
+      (section_start(section, accepted, count), section_start(section + 1, accepted, count))
+    allowed = slack(section, accepted, count)
     every i in max(0, from)..min(to, count - 1) {
       is_short(east[i], north[i], east[i + 1], north[i + 1], speed[i], scale, allowed)
     }
   }
 }
 
-// Leg 0 leads to the first fix, and the last leg follows the last fix.
-pub spec fn leg_start(leg: Int, accepted: [Fix], count: Int) -> Int {
-  if leg <= 0 { 0 } else if leg <= accepted.size { accepted[leg - 1].sample } else { count }
+// Section 0 leads to the first fix, and the last section follows the last fix.
+pub spec fn section_start(section: Int, accepted: [Fix], count: Int) -> Int {
+  if section <= 0 {
+    0
+  } else if section <= accepted.size {
+    accepted[section - 1].sample
+  } else {
+    count
+  }
 }
 
 // Along each axis, a step is no longer than about twice the distance walked in it, plus the slack.
@@ -44,12 +51,13 @@ pub spec fn is_short(
     and (F64(next_north) - F64(north)).abs() <= 2.001 * walked + slack
 }
 
-// An even share of the way between a leg's fixes, and a little for rounding.
-pub spec fn slack(leg: Int, accepted: [Fix], count: Int) -> F64 {
+// An even share of the way between a section's fixes if it has two, and a little for rounding.
+pub spec fn slack(section: Int, accepted: [Fix], count: Int) -> F64 {
   opaque
-  samples = F64(leg_start(leg + 1, accepted, count) - leg_start(leg, accepted, count))
-  between = if 0 < leg < accepted.size {
-    distance(accepted[leg - 1], accepted[leg]) / samples
+  samples =
+    F64(section_start(section + 1, accepted, count) - section_start(section, accepted, count))
+  between = if 0 < section < accepted.size {
+    distance(accepted[section - 1], accepted[section]) / samples
   } else {
     0.0
   }
