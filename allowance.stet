@@ -2,7 +2,9 @@
 
 import parallel
 import cpu/simd512
+import ./maps { MapSettings }
 import ./rules/route as rules
+import ./track { Track }
 
 // The limits on how far apart two fixes may be. Speeds are in meters a second.
 pub data Reach {
@@ -18,7 +20,19 @@ pub data Reach {
 }
 
 // No two fixes are this many map units apart, so a sample needn't allow more.
-pub const beyond_map = F64(1 << 33)
+const beyond_map = F64(1 << 33)
+
+pub fn Reach.of(track: Track, map: MapSettings) -> Reach {
+  scale = maps.step_scale(track, map)
+  Reach {
+    speed: track.speed,
+    creep_speed: map.creep_speed,
+    speed_margin: map.speed_margin,
+    scale,
+    per_sample: min(track.settings.gait.top_speed * scale, beyond_map),
+    slack: 2.0 * map.fix_error * map.units_per_meter,
+  }
+}
 
 // What a sample allows is counted in whole ticks, of which `per_sample` is this many. In a running
 // total of floats, one huge allowance would swallow all of the small ones after it.

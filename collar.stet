@@ -17,6 +17,7 @@ import ./correction
 import ./fixes
 import ./learning
 import ./legs
+import ./maps
 import ./mounting
 import ./path
 import ./readings
@@ -49,9 +50,9 @@ pub type Correction = correction.Correction
 pub type Fix = fixes.Fix
 pub type Rejection = fixes.Rejection
 pub type Reason = fixes.Reason
-pub type MapSettings = path.MapSettings
+pub type MapSettings = maps.MapSettings
 pub type Path = path.Path
-pub type PathError = path.PathError
+pub type PathError = maps.PathError
 pub type Point = thinning.Point
 
 pub type Slip = slips.Slip

@@ -1,7 +1,8 @@
 import random { Rng }
 import ./draws { pick }
 import ./fixes { Fix }
-import ./path { MapSettings }
+import ./maps { MapSettings }
+import ./path
 import ./settings { Gait, Settings }
 import ./slips
 import ./track { Track }

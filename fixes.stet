@@ -3,7 +3,9 @@
 part proofs/fixes
 
 import ./allowance { Reach }
+import ./maps { MapSettings, PathError }
 import ./rules/route as rules
+import ./track { Track }
 
 // A position in whole map units, and the sample at which it was taken.
 pub data Fix { sample: Int, east: i32, north: i32 }
@@ -18,9 +20,24 @@ pub data Rejection { fix: Fix, reason: Reason }
 // Each fix is in one of these lists, which are both in order of time.
 pub data Screened { accepted: List<Fix>, rejected: List<Rejection> }
 
+// Decides which fixes to accept, and fails unless there's at least one.
+pub fn screen(track: Track, given: [Fix], map: MapSettings) -> Screened fails PathError {
+  spec count = track.pitch.size
+  spec limit = rules.reach(track, map)
+  claim (fails :no_fix) == not given.any(fix => 0 <= fix.sample < count)
+
+  screened = accept_most(given, track.size(), Reach.of(track, map))
+  prove every fix in given {
+    if 0 <= fix.sample < count { rules.is_route([fix], given, count, limit) }
+  }
+
+  if screened.accepted.is_empty() { fail :no_fix }
+  screened
+}
+
 // Accepts as many fixes as the animal could have visited in turn. Testing each one against the last
 // would be simpler, but a wild first fix would then cost all the good ones after it.
-pub fn screen(fixes: [Fix], sample_count: Size, reach: Reach) -> Screened {
+fn accept_most(fixes: [Fix], sample_count: Size, reach: Reach) -> Screened {
   require sample_count <= reach.speed.size
   claim rules.is_route(result.accepted, fixes, sample_count, reach)
   claim rules.is_longest(result.accepted, fixes, sample_count, reach)

@@ -20,18 +20,18 @@ test "a wild fix costs only itself, wherever it comes" {
   all[wild_at].east = each(-40, 60, i32.max_value(), i32.min_value())
   _ = good.remove(wild_at)
   rejected: List<Rejection> = [Rejection { fix: all[wild_at], reason: :too_far }]
-  expect screen(all, 50, reach) == Screened { accepted: good, rejected }
+  expect accept_most(all, 50, reach) == Screened { accepted: good, rejected }
 }
 
 test "the reach is the top speed for the time between, plus the slack" {
-  expect screen([fix_at(0, 0, 0), fix_at(10, 21, 0)], 11, reach).accepted.size == 2
-  expect screen([fix_at(0, 0, 0), fix_at(10, 22, 0)], 11, reach).accepted == [fix_at(0, 0, 0)]
+  expect accept_most([fix_at(0, 0, 0), fix_at(10, 21, 0)], 11, reach).accepted.size == 2
+  expect accept_most([fix_at(0, 0, 0), fix_at(10, 22, 0)], 11, reach).accepted == [fix_at(0, 0, 0)]
 }
 
 test "fixes may be unsorted, repeated or outside the recording" {
   (first, last) = (fix_at(0, 0, 0), fix_at(9, 3, 0))
   (early, late) = (fix_at(each(-1, Int.min_value()), 0, 0), fix_at(each(10, Int.max_value()), 3, 0))
-  found = screen([late, last, fix_at(9, 8, 0), early, first, first], 10, reach)
+  found = accept_most([late, last, fix_at(9, 8, 0), early, first, first], 10, reach)
   expect found.accepted == [first, last]
   expect found.rejected == [
     Rejection { fix: early, reason: :outside_recording },
@@ -61,7 +61,7 @@ fn trip_length(stops: [Fix]) -> F64? {
 
 test "no other choice of fixes is better, and none goes missing" (few: Few) {
   fixes = few.map(((sample, east, north)) => Fix { sample, east, north })
-  found = screen(fixes, 8, reach)
+  found = accept_most(fixes, 8, reach)
   reported = found.accepted + found.rejected.map(rejection => rejection.fix)
   expect reported.size == fixes.size
   expect fixes.all(fix => reported.count(f => f == fix) == fixes.count(f => f == fix))
@@ -96,12 +96,13 @@ test "on a route of any length, only a real difference beats the earlier fix" (s
   (first, last) = (fix_at(0, 0, 0), fix_on_line(end, end * pace, east, north))
   speed = List.filled(end + 1, F32.nan())
   limit = Reach { ..reach, speed, per_sample: 2.0 * F64(pace) * F64(east).hypot(F64(north)) }
-  expect screen([first, last] + late + early, end + 1, limit).accepted == [first] + early + [last]
+  expect accept_most([first, last] + late + early, end + 1, limit).accepted
+    == [first] + early + [last]
 
   aside = rng.below(count)
   early[aside].east += i32(north)
   early[aside].north -= i32(east)
-  accepted = screen([first, last] + late + early, end + 1, limit).accepted
+  accepted = accept_most([first, last] + late + early, end + 1, limit).accepted
   early[aside] = late[aside]
   expect accepted == [first] + early + [last]
 }

@@ -5,7 +5,7 @@ import vectors { Vec2, vec2 }
 import ./correction { Correction, Turn }
 import ./fixes { Rejection }
 import ./legs { Leg, LegReport, LegSettings }
-import ./path { MapSettings }
+import ./maps { MapSettings }
 import ./settings { Positive }
 
 // A correction, how many legs were usable, and how many of those agree with it. The fixes that

@@ -3,7 +3,7 @@
 import parallel
 import vectors { Vec2, vec2 }
 import ./fixes { Fix, Rejection }
-import ./path { MapSettings, PathError }
+import ./maps { MapSettings, PathError }
 import ./settings { NotNegative }
 import ./slips { Slip, SlipSettings }
 import ./steps { Steps }
@@ -57,7 +57,7 @@ pub fn report(
   slip_limits: SlipSettings,
   limits: LegSettings,
 ) -> LegReport fails PathError {
-  screened = path.screen(track, given, map)
+  screened = fixes.screen(track, given, map)
   (stops, all_slips) = (screened.accepted, slips.find_slips(track, slip_limits))
   found = parallel.filled_by(stops.size - 1, i => {
     measure(track, stops[i], stops[i + 1], all_slips, map, limits)

@@ -1,6 +1,7 @@
 import random { Rng }
 import ./correction { Correction }
 import ./draws { pick }
+import ./path
 import ./settings { Settings }
 import ./world { Truth, fix_at, track_of, usual }
 

@@ -4,27 +4,12 @@ part proofs/path
 
 import parallel
 import vectors { Vec2, vec2 }
-import ./fixes { Fix, Rejection, Screened }
-import ./allowance { Reach, beyond_map }
+import ./fixes { Fix, Rejection }
+import ./maps { MapSettings, PathError }
 import ./rules/pace
 import ./rules/route
-import ./settings { NotNegative, Positive }
 import ./steps { Drift, OffMap, Steps, Travel, no_drift }
 import ./track { Track }
-
-pub data MapSettings {
-  units_per_meter: Positive = 1.0,
-
-  // How many meters a good fix may be from where the animal really was. On a coarse map, include
-  // its rounding to whole units.
-  fix_error: NotNegative = 50.0,
-
-  // Between two fixes, a sample allows `creep_speed`, in meters a second, plus `speed_margin` times
-  // its own speed, up to the top speed. With a margin of none, each sample allows the top speed,
-  // which suits an animal that's carried or drifts.
-  creep_speed: NotNegative = 0.25,
-  speed_margin: NotNegative? = 4.0,
-}
 
 // A position for each sample, and what became of each fix. The fixes are in order of time.
 pub type Path {
@@ -42,17 +27,6 @@ spec fn passes_through(east: [i32], north: [i32], fix: Fix) -> Bool {
   0 <= fix.sample < min(east.size, north.size)
     and east[fix.sample] == fix.east
     and north[fix.sample] == fix.north
-}
-
-pub type PathError = no_fix | off_map
-
-pub PathError is Shown {
-  fn text(self) -> Text {
-    match self {
-      :no_fix => "no fix falls within the recording"
-      :off_map => "the path leaves the range of an i32, so lower units_per_meter or move the origin"
-    }
-  }
 }
 
 // Sketches the path of a track through its fixes, which may be in any order.
@@ -79,10 +53,14 @@ pub fn sketch(track: Track, given: [Fix], map: MapSettings = MapSettings {}) -> 
     every rejection in result.rejected { route.has_right_reason(rejection, result.accepted, count) }
   }
 
-  screened = screen(track, given, map)
-  scale = map.units_per_meter / track.settings.samples_per_second
+  screened = fixes.screen(track, given, map)
   var east = List.filled(track.size(), i32(0)), north = List.filled(track.size(), i32(0))
-  all_steps = Steps { heading: track.heading, speed: track.speed, scale }
+  all_steps = Steps {
+    heading: track.heading,
+    speed: track.speed,
+    scale: maps.step_scale(track, map),
+  }
+
   sections = Sections { steps: all_steps, stops: screened.accepted }
   sections.walk_all(0, sections.stops.size + 1, edit east, edit north) catch OffMap(_) {
     fail :off_map
@@ -90,31 +68,6 @@ pub fn sketch(track: Track, given: [Fix], map: MapSettings = MapSettings {}) -> 
 
   proof sections_join(sections, east, north)
   Path { east, north, accepted: screened.accepted, rejected: screened.rejected }
-}
-
-// Decides which fixes to accept, and fails unless there's at least one.
-pub fn screen(track: Track, given: [Fix], map: MapSettings) -> Screened fails PathError {
-  spec count = track.pitch.size
-  spec limit = route.reach(track, map)
-  claim (fails :no_fix) == not given.any(fix => 0 <= fix.sample < count)
-
-  scale = map.units_per_meter / track.settings.samples_per_second
-  reach = Reach {
-    speed: track.speed,
-    creep_speed: map.creep_speed,
-    speed_margin: map.speed_margin,
-    scale,
-    per_sample: min(track.settings.gait.top_speed * scale, beyond_map),
-    slack: 2.0 * map.fix_error * map.units_per_meter,
-  }
-
-  screened = fixes.screen(given, track.size(), reach)
-  prove every fix in given {
-    if 0 <= fix.sample < count { route.is_route([fix], given, count, limit) }
-  }
-
-  if screened.accepted.is_empty() { fail :no_fix }
-  screened
 }
 
 // The fixes cut a track into sections. Section 0 leads to the first fix, the last section follows

@@ -1,8 +1,8 @@
 // Which fixes should be accepted, and what the caller is told of the rest.
 
-import ../fixes { Fix, Rejection }
-import ../path { MapSettings }
 import ../allowance { Reach }
+import ../fixes { Fix, Rejection }
+import ../maps { MapSettings }
 import ../track { Track }
 
 // No two fixes are 2^33 map units apart, so a sample needn't allow more than that.
