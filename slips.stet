@@ -92,7 +92,7 @@ pub spec fn moves_upright(track: Track, settings: SlipSettings) -> Bool {
 }
 
 fn report(edit slips: List<Slip>, stretch: Stretch, min_samples: F64) {
-  if F64(stretch.moving) < min_samples { return }
+  if F64(stretch.count) < min_samples { return }
   roll = stretch.sines.atan2(stretch.cosines).to_degrees()
   slips.push(Slip { from: stretch.from, to: stretch.to, roll })
 }

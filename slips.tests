@@ -274,7 +274,7 @@ fn plain_slips(track: Track, settings: SlipSettings) -> List<Slip> {
     var sums = Stretch {
       from: window[0],
       to: sample + 1,
-      moving: window.size,
+      count: window.size,
       sines: 0.0,
       cosines: 0.0,
     }
@@ -284,13 +284,13 @@ fn plain_slips(track: Track, settings: SlipSettings) -> List<Slip> {
       (sums.sines, sums.cosines) = (sums.sines + F64(sin), sums.cosines + F64(cos))
     }
 
-    is_askew = sums.cosines < settings.max_roll.to_radians().cos() * F64(sums.moving)
+    is_askew = sums.cosines < settings.max_roll.to_radians().cos() * F64(sums.count)
     if is_askew and was_askew and stretches.pop() is some(earlier) { sums = earlier.through(sums) }
     if is_askew { stretches.push(sums) }
     was_askew = is_askew
   }
 
-  stretches.filter(s => F64(s.moving) >= settings.min_seconds * rate).map(s => {
+  stretches.filter(s => F64(s.count) >= settings.min_seconds * rate).map(s => {
     Slip { from: s.from, to: s.to, roll: s.sines.atan2(s.cosines).to_degrees() }
   })
 }

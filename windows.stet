@@ -19,14 +19,17 @@ pub spec fn Samples.move_upright(self, limit: F32) -> Bool {
   }
 }
 
-// The moving samples in from..to. Summing sines and cosines makes 179° and -179° average to 180°.
-pub data Stretch { from: Size, to: Size, moving: Int, sines: F64, cosines: F64 }
+// The `count` moving samples in from..to. Summing their rolls' sines and cosines makes 179° and
+// -179° average to 180°.
+pub data Stretch { from: Size, to: Size, count: Int, sines: F64, cosines: F64 }
+
+const no_samples = Stretch { from: 0, to: 0, count: 0, sines: 0.0, cosines: 0.0 }
 
 pub fn Stretch.through(self, later: Stretch) -> Stretch {
   Stretch {
     from: @from,
     to: later.to,
-    moving: @moving + later.moving,
+    count: @count + later.count,
     sines: @sines + later.sines,
     cosines: @cosines + later.cosines,
   }
@@ -46,31 +49,31 @@ pub fn find_askew(
 ) -> List<List<Window>> {
   claim if samples.move_upright(upright_limit(min_cosine)) { result.is_empty() }
 
-  (count, limit) = (samples.roll.size.ceil_div(block_size), upright_limit(min_cosine))
-  is_shared = count >= min_shared_blocks
-  var moving = List.filled(count * block_rows, u64(0)), is_suspect = List.filled(count, false)
+  (blocks, limit) = (samples.roll.size.ceil_div(block_size), upright_limit(min_cosine))
+  is_shared = blocks >= min_shared_blocks
+  var moving = List.filled(blocks * block_rows, u64(0)), is_suspect = List.filled(blocks, false)
   if is_shared {
-    parallel.each_index(count, number => {
+    parallel.each_index(blocks, number => {
       is_suspect[number] =
         survey(samples.block(number), limit, edit moving.chunk(number, block_rows))
     })
   } else {
-    for number in 0..count {
+    for number in 0..blocks {
       is_suspect[number] =
         survey(samples.block(number), limit, edit moving.chunk(number, block_rows))
     }
   }
 
   bouts.drop_twitches(edit moving, bout)
-  var moving_before: List<Int> = [0]
-  for number in 0..count {
+  var count_before: List<Int> = [0]
+  for number in 0..blocks {
     in_block = moving.chunk(number, block_rows).sum(row => row.count_ones())
-    moving_before.push(moving_before[number] + in_block)
+    count_before.push(count_before[number] + in_block)
   }
 
   // A window that's longer than all of the movement is the same as one that just holds it.
-  fitted = min(min_size, F64(moving_before[count])).ceil().to_int() else panic("a NaN window")
-  search = Search { samples, moving, moving_before, size: max(1, fitted), min_cosine }
+  fitted = min(min_size, F64(count_before[blocks])).ceil().to_int() else panic("a NaN window")
+  search = Search { samples, moving, count_before, size: max(1, fitted), min_cosine }
   runs = search.suspects(is_suspect)
   if is_shared {
     parallel.map(runs, run => search.judge(run))
@@ -144,9 +147,9 @@ inline fn moving_mask(roll: [F32], speed: [F32]) -> u64 {
   masks.bitmask_x64(i => i < roll.size and is_moving(roll[i], speed[i]))
 }
 
-// `moving` has a bit for each sample. `moving_before` has the number that are set before each
-// block, and then their total. A window has `size` of them.
-data Search { samples: Samples, moving: [u64], moving_before: [Int], size: Int, min_cosine: F64 }
+// `moving` has a bit for each sample. `count_before` has the number that are set before each block,
+// and then their total. A window has `size` of them.
+data Search { samples: Samples, moving: [u64], count_before: [Int], size: Int, min_cosine: F64 }
 
 // The windows from..to, which one core judges.
 data Run { from: Int, to: Int }
@@ -161,8 +164,8 @@ fn Search.suspects(self, is_suspect: [Bool]) -> List<Run> {
   var runs = List<Run>()
   for number in 0..is_suspect.size {
     if not is_suspect[number] { continue }
-    from = max(@moving_before[number] / @size, runs.last()?.to else 0)
-    to = @moving_before[number + 1].ceil_div(@size)
+    from = max(@count_before[number] / @size, runs.last()?.to else 0)
+    to = @count_before[number + 1].ceil_div(@size)
     if edit runs.last() is some(last)
         and last.to == from
         and (from - last.from) * @size < run_size {
@@ -178,40 +181,82 @@ fn Search.suspects(self, is_suspect: [Bool]) -> List<Run> {
 // Returns the run's windows that are askew. Each one's sums are added in order of time.
 simd fn Search.judge(self, run: Run) -> List<Window> {
   simd512.enable()
-  first_block = @moving_before.partition_point(before => before <= run.from * @size) - 1
-  var to_skip = run.from * @size - @moving_before[first_block]
-  var found = List<Window>(), number = run.from
-  var from: Size = 0, to: Size = 0, moving = 0, sines = 0.0, cosines = 0.0
-  var sin = [F32(0); row_size], cos = [F32(0); row_size]
-  for block in first_block..@moving_before.size - 1 {
-    if @moving_before[block + 1] == @moving_before[block] { continue }
-    for at in block * block_size..min((block + 1) * block_size, @samples.roll.size) by row_size {
-      row = @samples.between(at, min(at + row_size, @samples.roll.size))
-      var left = @moving[at / row_size]
-      for i in 0..row.roll.size { (sin[i], cos[i]) = angles.sin_cos(row.tilt(i).1) }
-      while left != 0 {
-        i = masks.first_set_bit(left)
-        left = masks.clear_first_set_bit(left)
-        if to_skip > 0 {
-          to_skip -= 1
-          continue
-        }
-
-        if moving == 0 { from = at + i }
-        to = at + i + 1
-        (moving, sines, cosines) = (moving + 1, sines + F64(sin[i]), cosines + F64(cos[i]))
-        if moving < @size { continue }
-        @keep_if_askew(edit found, number, Stretch { from, to, moving, sines, cosines })
-        (number, moving, sines, cosines) = (number + 1, 0, 0.0, 0.0)
-        if number == run.to { return found }
-      }
+  var found = List<Window>(), window = Window { number: run.from, sums: no_samples }
+  @each_row(@start_of(run.from), @start_of(run.to), (edit row) => {
+    while window.sums.fill(edit row, @size) {
+      if @is_askew(window.sums) { found.push(window) }
+      window = Window { number: window.number + 1, sums: no_samples }
     }
-  }
+  })
 
-  @keep_if_askew(edit found, number, Stretch { from, to, moving, sines, cosines })
+  // The recording's last window may not have filled.
+  if @is_askew(window.sums) { found.push(window) }
   found
 }
 
-inline fn Search.keep_if_askew(self, edit found: List<Window>, number: Int, sums: Stretch) {
-  if sums.cosines < @min_cosine * F64(sums.moving) { found.push(Window { number, sums }) }
+// An empty stretch is never askew.
+inline fn Search.is_askew(self, sums: Stretch) -> Bool {
+  sums.cosines < @min_cosine * F64(sums.count)
+}
+
+// Returns the first sample of a window, or the end of the recording if there's no such window.
+fn Search.start_of(self, window: Int) -> Size {
+  block = @count_before.partition_point(before => before <= window * @size) - 1
+  var to_skip = window * @size - @count_before[block]
+  for row in block * block_rows..@moving.size {
+    var bits = @moving[row]
+    if to_skip < bits.count_ones() {
+      for _ in 0..to_skip { bits = masks.clear_first_set_bit(bits) }
+      return row * row_size + masks.first_set_bit(bits)
+    }
+
+    to_skip -= bits.count_ones()
+  }
+
+  @samples.roll.size
+}
+
+// A row of samples that begins at `start`, with the sine and the cosine of each one's roll. `left`
+// has a bit for each moving sample that isn't in a window yet.
+data Row {
+  start: Size = 0,
+  left: u64 = 0,
+  sin: [F32; row_size] = [0.0; row_size],
+  cos: [F32; row_size] = [0.0; row_size],
+}
+
+// Visits each row that has moving samples in from..to, with the bits of just those.
+inline fn Search.each_row(self, from: Size, to: Size, visit: fn(edit Row)) {
+  var row = Row {}
+  for block in from / block_size..to.ceil_div(block_size) {
+    if @count_before[block + 1] == @count_before[block] { continue }
+    for at in block * block_size..min((block + 1) * block_size, to) by row_size {
+      (row.start, row.left) = (at, @moving[at / row_size])
+      if at < from { row.left &= ~lowest_bits(from - at) }
+      if to - at < row_size { row.left &= lowest_bits(to - at) }
+      if row.left == 0 { continue }
+      samples = @samples.between(at, min(at + row_size, @samples.roll.size))
+      for i in 0..samples.roll.size { (row.sin[i], row.cos[i]) = angles.sin_cos(samples.tilt(i).1) }
+      visit(edit row)
+    }
+  }
+}
+
+// Takes the row's samples until the stretch has `size` of them, and returns whether it has.
+inline fn Stretch.fill(edit self, edit row: Row, size: Int) -> Bool {
+  if row.left == 0 { return false }
+  if @count == 0 { @from = row.start + masks.first_set_bit(row.left) }
+  while row.left != 0 {
+    i = masks.first_set_bit(row.left)
+    row.left = masks.clear_first_set_bit(row.left)
+    (@to, @count) = (row.start + i + 1, @count + 1)
+    (@sines, @cosines) = (@sines + F64(row.sin[i]), @cosines + F64(row.cos[i]))
+    if @count == size { return true }
+  }
+
+  false
+}
+
+inline fn lowest_bits(count: Int) -> u64 {
+  if count < row_size { (1 << count) - 1 } else { u64.max_value() }
 }
