@@ -23,8 +23,8 @@ fn passes_loosest_limits(points: [Vec3<F64>]) -> Bool {
     and directions.are_enough(rough.fields, rough.noise, most_scatter)
 }
 
-// A recording of one wait is cut to less than this: the block that's kept of the wait, and room for
-// a ragged one at each end that wasn't taken for part of it.
+// A recording that's only a wait is nearly always cut to less than this. One block of it is kept,
+// and a ragged one at either end may not be taken for part of it.
 const min_tumble_size = 3 * waits.block_size
 
 // A wait would drag the mean to its own side, so it's cut short if there's a tumble to judge. A
