@@ -52,6 +52,7 @@ fn are_mostly_good(fields: [Vec3<F64>], max_scatter: ScatterLimit) -> Bool {
     counts_agree(target, fields, max_scatter)
   }
 
+  // The rules have their own copy of the probes.
   prove identical(probes.targets, coverage.spiral)
   probes.outnumber_everywhere(good, stray)
 }
