@@ -1,5 +1,8 @@
 # Notes
 
+## Open question
+- Should a rare wrong reason be mended, although that changes an answer? Three full turns with about 7% noise on one axis, and a wait in a quiet pose, can fail with `:too_few_directions` where the rule below gives `:poor_fit`. The tumble's scatter leaves out readings that are over 9% off, so it just passes, and coverage then refuses it. refusal.tests has an example, and `stet test refusal.tests --for 2m` can find others.
+
 ## Rules that must always hold
 These hold for a corrected track too.
 

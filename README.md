@@ -154,7 +154,7 @@ NOTES.md has the rules that must always hold, and the finer points that this pag
 **Calibration**
 - A compass that scatters by over 10% is refused even after a good tumble, since a `max_scatter` of over 0.1 counts as 0.1.
 - A *wait* is a spell in which the collar lies still, such as on the bench. Give the readings in order of time, since that's how waits are found.
-- A wait that's no noisier than the tumble usually doesn't change the answer. It can if the tumble has only about 100 readings, or if the noise is over about 7%.
+- A wait that's no noisier than the tumble usually doesn't change the answer. It can if the tumble has only about 100 readings, or if the noise on some axis is about 7% or more.
 - A magnetic disturbance of under 9% stays in the fit, and can turn headings. If a tenth of the readings are 8% too strong, all in one pose, headings can be out by up to 3°.
 - A larger disturbance can turn headings too, where the tumble has a hole. In one trial, the only readings in a hole of 53° were a burst that was 20% too strong. The fit bent to them, was accepted at the default limits, and turned headings by 10°. So turn the collar every way, well away from anything magnetic.
 - Up to 1 reading in 200 may be a *spike*, whose strength is far off. But the calibration is still refused if a burst of spikes outnumbers the good readings in its direction.
@@ -247,7 +247,7 @@ For these rules, the code tests its own answer before returning it, and the proo
 - Of two equally large sets of fixes, the one with the shorter route wins. If the routes differ only by rounding, the earlier wins.
 - Good readings are calibrated accurately, even with junk or a long wait among them, and with one noisy axis or coarse whole counts. Forgiven spikes of any size leave exactly the calibration that the other readings give.
 - One or two circles of readings are refused, and so is a level turn with junk or spikes. Holes of 55° are refused with any noise and any limits, and so is a noisy band with no reading within 43° of a pole. Every direction is within 4° of one of the 2,000 that are checked.
-- A refusal gives the right reason, with a wait or without, and a wait doesn't hide a noisy tumble.
+- A refusal gives the right reason, with a wait or without, and a wait doesn't hide a noisy tumble. NOTES.md has one rare exception, in which the reason is wrong.
 - Speeds follow the gait, and slips are found on any neck. Twitches change no slip, and a steep posture counts the same as a rest.
 - From each fix or end to the next, a thinned path has no more points than the best possible one would need for half the tolerance.
 - Legs and learned corrections match plain versions. After a learned correction is applied, most of the usable legs do end near their fixes.

@@ -43,7 +43,9 @@ test "stretched turns are a poor fit, even after a wait" {
   expect (calibration.matrix.z.z * 2.2).is_near(1.0, 0.001)
 }
 
-test "what points every way is a poor fit if it's stretched or noisy, wait or no wait" (seed: u32) {
+// Readings that point every way but are too stretched or too noisy, first without a wait and then
+// with one.
+fn any_poor_fit(seed: u32) -> (List<Vec3<F64>>, List<Vec3<F64>>) {
   var rng = random.new(seed)
   (axes, cover) = (any_axes(edit rng), any_cover(edit rng))
   (stretch, level) = if rng.chance(0.5) {
@@ -55,9 +57,25 @@ test "what points every way is a poor fit if it's stretched or noisy, wait or no
   levels = any_noise(edit rng, level)
   tumble = with_noise(edit rng, cover, levels)
   wait = with_noise(edit rng, any_wait(edit rng, even_tumble), levels)
-  readings = each(tumble, with_wait(edit rng, tumble, wait))
-  stretched = readings.map(d => d + axes.x * (d.dot(axes.x) * (stretch - 1.0)))
-  expect calibration_of(stretched) fails :poor_fit
+  waited = with_wait(edit rng, tumble, wait)
+  (stretched_along(axes.x, stretch, tumble), stretched_along(axes.x, stretch, waited))
+}
+
+fn stretched_along(axis: Vec3<F64>, stretch: F64, readings: [Vec3<F64>]) -> List<Vec3<F64>> {
+  readings.map(d => d + axis * (d.dot(axis) * (stretch - 1.0)))
+}
+
+test "what points every way is a poor fit if it's stretched or noisy, wait or no wait" (seed: u32) {
+  (tumble, waited) = any_poor_fit(seed)
+  expect calibration_of(each(tumble, waited)) fails :poor_fit
+}
+
+// A long search found this seed, which gives three turns with 7% noise on one axis. The reason
+// should be :poor_fit both times, so it's an open question in NOTES.md.
+test "known fault: a quiet wait can get noisy turns refused for the wrong reason" {
+  (tumble, waited) = any_poor_fit(3_515_011_876)
+  expect calibration_of(tumble) fails :poor_fit
+  expect calibration_of(waited) fails :too_few_directions
 }
 
 test "what doesn't point every way has too few directions, even after a wait" (seed: u32) {
